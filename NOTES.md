@@ -1,0 +1,20 @@
+# Notes
+
+## Open questions
+- **What counts as a second answer?** The strict reading is used: any number of listed words, from
+  any groups, even the same word twice. So if the list has CAT, FISH and CATFISH, no puzzle has
+  CATFISH, although the sheet says how many words to look for.
+- **Whose pieces does a grade limit?** Those of the row's own words. Letters that happen to spell
+  part of another listed word are a decoy, and are allowed.
+- **What are the grades?** The spec names none. README.md has the four that were chosen.
+
+## Rules that always hold
+1. Every letter in a row belongs to exactly one of its words, and no word is missing a letter.
+2. Each word reads left to right in its own order.
+3. A row has only one answer in my whole list, however its repeated letters are shared out.
+4. No row shows a longer unbroken piece of one of its words than the grade allows.
+5. A row's two or three words are different, and all come from the group that it's labeled with.
+6. The key answers the sheet that it was made with, and the sheet gives no answer away.
+7. My word list is never overwritten.
+
+## Other rules
