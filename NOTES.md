@@ -18,3 +18,7 @@
 7. My word list is never overwritten.
 
 ## Other rules
+- Entries with the same letters are one word, and a group keeps the first spelling. An accented
+  letter differs from the plain one, and ß becomes SS.
+- A group that's named twice, in any mix of capitals, is one group.
+- An entry with a digit, a symbol or fewer than two letters stops the run, with its line number.

@@ -1,0 +1,44 @@
+fn summary(text: Str) -> Text {
+  parse(text).groups
+    .map(group => "{group.name}={group.words.map(word => word.spelling).join("+")}")
+    .join(" ")
+}
+
+test "words follow their group's name, between commas or on lines of their own" {
+  expect summary("Foods: pie, jam,\n  bun\n\nFarm  animals:\ncow # or calf\n# hen\n")
+    == "Foods=PIE+JAM+BUN Farm animals=COW"
+  expect summary("") == ""
+}
+
+test "a file from a Windows editor reads the same" {
+  expect summary("\u{feff}Foods:\r\npie\r\njam\r\n") == "Foods=PIE+JAM"
+}
+
+test "a group that's named again is continued" {
+  expect summary("Foods: pie\nPets: cat\nFOODS: jam\nbun") == "Foods=PIE+JAM+BUN Pets=CAT"
+}
+
+test "entries with the same letters are one word" {
+  expect summary("Foods: ice  cream, Ice-Cream, icecream") == "Foods=ICE CREAM"
+  expect summary("Foods: caf\u{e9}, cafe\u{301}, cafe") == "Foods=CAFÉ+CAFE"
+}
+
+test "only letters get tiles" {
+  expect parse_word("St. John’s-wort").letters == "STJOHNSWORT".char_list()
+  expect parse_word("Soße").letters == "SOSSE".char_list()
+  expect parse_word("ёж").letters == "ЁЖ".char_list()
+}
+
+test "a mistake is reported with its line" {
+  expect parse("\npie") fails BadLine { number: 2, problem: :no_group("pie") }
+  expect parse(" : pie") fails BadLine { number: 1, problem: :bad_name }
+  expect parse("A\u{1}: pie") fails BadLine { number: 1, problem: :bad_name }
+  expect parse("A:\n7up") fails BadLine { number: 2, problem: :not_a_letter("7up") }
+  expect parse("A: pie B: cat") fails BadLine { number: 1, problem: :not_a_letter("pie B: cat") }
+  expect parse("A: x-") fails BadLine { number: 1, problem: :too_short("x-") }
+}
+
+test "any entry is refused, or has two letters or more and nothing else" (entry: Text) {
+  word = parse_word(entry) catch _ { return }
+  expect word.letters.size >= 2 and word.letters.all(unicode.is_letter)
+}
