@@ -1,0 +1,42 @@
+// What the tests share: short ways to write words and rows, and slow, obvious models of the rules.
+import ./tiles { Tile }
+import ./word_list { Letters }
+
+// With only three letters, generated words often repeat and share them.
+pub table FewLetters | letter: Char {
+  a                  | 'A'
+  b                  | 'B'
+  c                  | 'C'
+}
+
+pub type SmallWord = List<FewLetters> where 2 <= it.size <= 4
+
+pub fn spelled(word: [FewLetters]) -> Letters { word.map(each => each.letter) }
+
+pub fn words_in(text: Str) -> List<Letters> { text.words().map(word => word.char_list()) }
+
+pub fn text_of(letters: [Char]) -> Text { letters.map(letter => "{letter}").join("") }
+
+// Every way to merge the words, whatever it shows.
+pub fn every_weave(words: [Letters]) -> List<List<Tile>> {
+  if words.all(word => word.is_empty()) { return [[]] }
+  var found = List<List<Tile>>()
+  for track in 0..words.size {
+    var shorter = copy words
+    letter = shorter[track].pop() else continue
+    for start in every_weave(shorter) { found.push(start + [Tile { letter, track }]) }
+  }
+
+  found
+}
+
+pub fn longest_shared_piece(row: [Char], word: [Char]) -> Int {
+  var longest = 0
+  for start in 0..word.size {
+    for end in start..=word.size {
+      if text_of(row).contains(text_of(word[start..end])) { longest = max(longest, end - start) }
+    }
+  }
+
+  longest
+}

@@ -1,0 +1,39 @@
+import ./helpers { SmallWord, every_weave, longest_shared_piece, spelled, text_of, words_in }
+
+fn rows(words: Str, longest_piece: Size) -> List<Text> {
+  var rng = random.new(1)
+  weaves(words_in(words), longest_piece, edit rng).map(weave => text_of(tiles.row(weave))).sorted()
+}
+
+test "with pieces of one letter, two words take turns" {
+  expect rows("CAT DOG", 1) == ["CDAOTG", "DCOAGT"]
+}
+
+test "a short word is never shown whole" {
+  expect rows("OX CAT", 3) == ["CAOTX", "COATX", "COAXT", "OCAXT", "OCXAT"]
+}
+
+test "a piece counts even if its letters came from different words" {
+  // Taking turns gives CAANTT, which shows CA, or ACNATT, which shows AT.
+  expect rows("CAT ANT", 1).is_empty()
+}
+
+test "a short word can't break up a very long one" { expect rows("OX ELEPHANT", 2).is_empty() }
+
+test "a sample still finds weaves that have no letter to spare" {
+  expect rows("ABCDEFGHIJKLM NOPQRS TUVWXY", 1).size == 924
+  expect rows("ELEPHANT GIRAFFE KANGAROO", 2).size > 500
+}
+
+test "small words get exactly the weaves that hide them" (first: SmallWord, second: SmallWord) {
+  longest_piece = each(1..4)
+  words: List<Letters> = [spelled(first), spelled(second)]
+  expected = every_weave(words).filter(weave => words.all(word => {
+    shown = longest_shared_piece(weave.map(tile => tile.letter), word)
+    shown <= longest_piece and shown < word.size
+  }))
+
+  var rng = random.new(1)
+  found = weaves(words, longest_piece, edit rng)
+  expect found.size == expected.size and expected.all(weave => found.has(weave))
+}
