@@ -40,3 +40,26 @@ pub fn longest_shared_piece(row: [Char], word: [Char]) -> Int {
 
   longest
 }
+
+// Deals each letter in turn to every word that's been begun, and to a new one.
+fn deal(row: [Char], begun: [Text], listed: [Text], edit found: Set<List<Text>>) {
+  if not begun.all(start => listed.any(word => word.starts_with(start))) { return }
+  letter = row.first() else {
+    if begun.all(word => listed.has(word)) { found.add(begun.sorted()) }
+    return
+  }
+
+  deal(row[1..], begun + ["{letter}"], listed, edit found)
+  for track in 0..begun.size {
+    var longer = copy begun
+    longer[track].push_char(letter)
+    deal(row[1..], longer, listed, edit found)
+  }
+}
+
+// Every collection of listed words that the row separates into, each in alphabetical order.
+pub fn every_answer(row: [Char], listed: [Letters]) -> List<List<Text>> {
+  var found = Set<List<Text>>()
+  deal(row, [], listed.map(word => text_of(word)), edit found)
+  found.keys()
+}
