@@ -101,6 +101,7 @@ fn longer_drafts(drafts: [Draft], words: [Letters], longest_piece: Size) -> List
 // Returns all the weaves that hide the words, or a sample if there are many, in a random order.
 pub fn weaves(words: [Letters], longest_piece: Size, edit rng: random.Rng) -> List<List<Tile>> {
   claim every weave in result { is_weave(weave, words) }
+  claim every weave in result { weave.size == words.sum(word => word.size) }
   claim every weave in result {
     every word in words { hides(row_of(weave), word, longest_piece) }
   }

@@ -1,0 +1,11 @@
+// What makes a puzzle easy or hard.
+import ./hiding { Score }
+
+// Of the weaves that a grade allows, it takes the one whose score is nearest its aim. If they all
+// took the best, an easy row would be just as hard as a medium one.
+pub table Grade | word_count: Size | longest_piece: Size | aim: Score {
+  easy          | 2                | 3                   | 50
+  medium        | 2                | 2                   | 100
+  hard          | 3                | 2                   | 80
+  expert        | 3                | 1                   | 100
+}

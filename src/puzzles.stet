@@ -1,0 +1,76 @@
+// Makes one puzzle from given words, by choosing the weave that best suits the grade.
+import random
+import ./grades { Grade }
+import ./hiding { Score }
+import ./separation { all_differ, is_only_answer }
+import ./tiles { Tile, hides, is_weave, row_of }
+import ./weaving
+import ./word_list { Letters, Word }
+
+// Any more, and the tiles on one line of a page would be too small to read.
+pub const max_tiles = 30
+
+pub spec fn letters_of(words: [Word]) -> [Letters] { words.map(word => word.letters) }
+
+// A word's position in `words` is its track.
+pub type Puzzle {
+  pub readonly theme: Text,
+  pub readonly grade: Grade,
+  pub readonly words: List<Word>,
+  pub readonly tiles: List<Tile>,
+}
+  // Every letter is used once, and each word keeps its own order.
+  claim is_weave(@tiles, letters_of(@words))
+  // The row shows no longer piece of a word than its grade allows, and never a whole word.
+  claim every word in letters_of(@words) { hides(row_of(@tiles), word, @grade.longest_piece) }
+  claim all_differ(letters_of(@words))
+  claim @tiles.size <= max_tiles
+
+pub fn Puzzle.row(self) -> Letters { tiles.row(@tiles) }
+
+pub fn Puzzle.score(self) -> Score { hiding.score(@row(), @words.map(word => word.letters)) }
+
+fn has_repeat(words: [Letters]) -> Bool {
+  claim result == not all_differ(words)
+
+  for at, word in words {
+    if words[..at].has(word) { return true }
+  }
+
+  false
+}
+
+// The positions of the weaves, from the one whose score is nearest the aim to the furthest.
+fn ranking(weaves: [List<Tile>], answer: [Letters], aim: Score) -> List<Int> {
+  misses = weaves.map(weave => (hiding.score(tiles.row(weave), answer) - aim).abs())
+  List.filled_by(weaves.size, at => at).sorted_by(at => misses[at])
+}
+
+// Returns none if no weave was found that fits on a line, suits the grade and has one answer.
+pub fn make(
+  theme: Str,
+  words: [Word],
+  grade: Grade,
+  listed: [Letters],
+  edit rng: random.Rng,
+) -> Puzzle? {
+  claim if result is some(puzzle) {
+    puzzle.theme == theme and puzzle.words == words and puzzle.grade == grade
+  }
+
+  claim if result is some(puzzle) {
+    is_only_answer(row_of(puzzle.tiles), letters_of(words), listed)
+  }
+
+  answer = words.map(word => word.letters)
+  if answer.sum(word => word.size) > max_tiles or has_repeat(answer) { return none }
+
+  weaves = weaving.weaves(answer, grade.longest_piece, edit rng)
+  for at in ranking(weaves, answer, grade.aim) {
+    if separation.has_one_answer(tiles.row(weaves[at]), answer, listed) {
+      return Puzzle { theme, grade, words, tiles: weaves[at] }
+    }
+  }
+
+  none
+}
