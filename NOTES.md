@@ -22,3 +22,5 @@
   letter differs from the plain one, and ß becomes SS.
 - A group that's named twice, in any mix of capitals, is one group.
 - An entry with a digit, a symbol or fewer than two letters stops the run, with its line number.
+- The groups take turns on a sheet, in a random order. One that runs out leaves its turns to the rest.
+- No word is woven twice on a sheet, even if it's in two groups.

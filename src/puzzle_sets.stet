@@ -1,0 +1,124 @@
+// Chooses which words go together, to make the puzzles for one sheet.
+import random
+import ./grades { Grade }
+import ./puzzles { Puzzle, letters_of }
+import ./separation { is_only_answer }
+import ./tiles { row_of }
+import ./word_list { Group, Letters, WordList }
+
+// A word is tried with this many others before it's set aside.
+const partners_to_try = 12
+
+// An early choice can strand the last words of a short list, so a set that falls short starts over.
+const attempts = 10
+
+pub data Request { groups: List<Group>, grade: Grade, count: Size, seed: u32 }
+pub data PuzzleSet { grade: Grade, seed: u32, puzzles: List<Puzzle> }
+
+pub spec fn is_from(puzzle: Puzzle, group: Group) -> Bool {
+  puzzle.theme == group.name and every word in puzzle.words { group.words.has(word) }
+}
+
+pub spec fn is_fair(puzzle: Puzzle, grade: Grade, listed: [Letters]) -> Bool {
+  puzzle.grade == grade
+    and puzzle.words.size == grade.word_count
+    and is_only_answer(row_of(puzzle.tiles), letters_of(puzzle.words), listed)
+}
+
+// Every way to choose `count` of the items.
+fn combinations(items: [Int], count: Size) -> List<List<Int>> {
+  claim every chosen in result { chosen.size == count }
+
+  if count == 0 { return [[]] }
+  var found = List<List<Int>>()
+  for at, item in items {
+    for others in combinations(items[..at], count - 1) { found.push(others + [item]) }
+  }
+
+  found
+}
+
+// `unused` has the positions of the group's words that are still to be tried, in a random order.
+fn next_puzzle(
+  group: Group,
+  edit unused: List<Int>,
+  grade: Grade,
+  listed: [Letters],
+  edit rng: random.Rng,
+) -> Puzzle? {
+  claim if result is some(puzzle) { is_from(puzzle, group) and is_fair(puzzle, grade, listed) }
+
+  loop {
+    lead = try unused.pop()
+    for partners in combinations(unused.last_items(partners_to_try), grade.word_count - 1) {
+      words = ([lead] + partners).map(at => group.words[at])
+      if puzzles.make(group.name, words, grade, listed, edit rng) is some(puzzle) { return puzzle }
+    }
+  }
+}
+
+fn shuffled_positions(size: Size, edit rng: random.Rng) -> List<Int> {
+  var positions = List.filled_by(size, at => at)
+  rng.shuffle(edit positions)
+  positions
+}
+
+spec fn all_suit(found: [Puzzle], request: Request, listed: [Letters]) -> Bool {
+  every puzzle in found {
+    is_fair(puzzle, request.grade, listed)
+      and any group in request.groups { is_from(puzzle, group) }
+  }
+}
+
+data Turn { group: Int, unused: List<Int> }
+
+// The groups take turns, and each drops out once it has no more puzzles to give.
+fn attempt(request: Request, listed: [Letters], edit rng: random.Rng) -> List<Puzzle> {
+  claim all_suit(result, request, listed) and result.size <= request.count
+
+  var turns = Deque<Turn>()
+  for group in shuffled_positions(request.groups.size, edit rng) {
+    turns.push_back(Turn {
+      group,
+      unused: shuffled_positions(request.groups[group].words.size, edit rng),
+    })
+  }
+
+  var found = List<Puzzle>(), woven = Set<Letters>()
+  while found.size < request.count {
+    invariant all_suit(found, request, listed)
+
+    var turn = turns.pop_front() else break
+    group = request.groups[turn.group]
+    turn.unused.retain(at => not woven.has(group.words[at].letters))
+    puzzle = next_puzzle(group, edit turn.unused, request.grade, listed, edit rng) else continue
+    for word in puzzle.words { woven.add(word.letters) }
+    found.push(puzzle)
+    turns.push_back(turn)
+  }
+
+  found
+}
+
+// The set has fewer puzzles than were asked for, or none, if that's all that could be found.
+pub fn make(list: WordList, request: Request) -> PuzzleSet {
+  claim result.grade == request.grade and result.puzzles.size <= request.count
+
+  // Each row has one answer in the whole list, including the groups that weren't asked for.
+  claim every puzzle in result.puzzles { is_fair(puzzle, request.grade, list.all_words()) }
+  claim every puzzle in result.puzzles {
+    any group in request.groups { is_from(puzzle, group) }
+  }
+
+  listed = list.all_words()
+  var rng = random.new(request.seed), best = List<Puzzle>()
+  for _ in 0..attempts {
+    invariant all_suit(best, request, listed) and best.size <= request.count
+
+    found = attempt(request, listed, edit rng)
+    if found.size > best.size { best = found }
+    if best.size == request.count { break }
+  }
+
+  PuzzleSet { grade: request.grade, seed: request.seed, puzzles: best }
+}

@@ -1,0 +1,82 @@
+import ./helpers { SmallWord, every_answer, longest_shared_piece, spelled, text_of }
+
+const themes: Str = embed "../examples/themes.txt"
+
+fn set_from(text: Str, grade: Grade, count: Size, seed: u32) -> List<Puzzle> {
+  list = word_list.parse(text)
+  make(list, Request { groups: list.groups, grade, count, seed }).puzzles
+}
+
+// The numbers are written out, so that a slip in the table of grades is noticed.
+fn expect_rules(found: [Puzzle], grade: Grade, text: Str) {
+  (word_count, longest_piece) = match grade {
+    :easy => (2, 3)
+    :medium => (2, 2)
+    :hard => (3, 2)
+    :expert => (3, 1)
+  }
+
+  listed = word_list.parse(text).all_words()
+  for puzzle in found {
+    answer = puzzle.words.map(word => text_of(word.letters)).sorted()
+    expect answer.size == word_count
+    expect every_answer(puzzle.row(), listed) == [answer]
+    expect puzzle.words.all(
+      word => longest_shared_piece(puzzle.row(), word.letters) <= longest_piece
+    )
+  }
+
+  woven = found.flat_map(puzzle => puzzle.words.map(word => word.letters))
+  expect Set.of(woven).size == woven.size
+}
+
+test "a real list fills a sheet at each grade, by the rules" {
+  grade = each(Grade.all)
+  found = set_from(themes, grade, 8, u32(each(0..3)))
+  expect found.size == 8
+  expect_rules(found, grade, themes)
+}
+
+type SmallGroup = List<SmallWord> where it.size <= 6
+
+fn entries(group: SmallGroup) -> Text { group.map(word => text_of(spelled(word))).join(",") }
+
+test "the rules hold for words that are easily confused" (
+  first: SmallGroup,
+  second: SmallGroup,
+  grade: Grade,
+  seed: u32,
+) {
+  text = "First: {entries(first)}\nSecond: {entries(second)}"
+  expect_rules(set_from(text, grade, 3, seed), grade, text)
+}
+
+test "the groups take turns" {
+  found = set_from(themes, :easy, 6, u32(each(0..3)))
+  expect found.map(puzzle => puzzle.theme).sorted()
+    == ["Animals", "Animals", "Flowers", "Flowers", "Foods", "Foods"]
+}
+
+test "a group that runs out leaves its turns to the others" {
+  found = set_from(
+    "Empty:\nLone: zebra\nPets: cat, dog\nFoods: pie, jam, bun, egg, ham, fig",
+    :easy,
+    8,
+    1,
+  )
+  expect found.map(puzzle => puzzle.theme).sorted() == ["Foods", "Foods", "Foods", "Pets"]
+}
+
+test "a word that's in two groups is woven only once" {
+  expect set_from("Foods: turkey, bread\nBirds: turkey, goose", :easy, 2, 1).size == 1
+}
+
+test "a short list is paired so that no word is stranded" {
+  // OX can only go with TIGER.
+  expect set_from("Animals: ox, tiger, elephant, kangaroo", :medium, 2, u32(each(0..10))).size == 2
+}
+
+test "the seed decides the set" {
+  expect set_from(themes, :easy, 2, 1) == set_from(themes, :easy, 2, 1)
+  expect set_from(themes, :easy, 2, 1) != set_from(themes, :easy, 2, 2)
+}
