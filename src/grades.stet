@@ -9,3 +9,11 @@ pub table Grade | word_count: Size | longest_piece: Size | aim: Score {
   hard          | 3                | 2                   | 80
   expert        | 3                | 1                   | 100
 }
+
+pub fn Grade.title(self) -> Text { "{@count_in_words()} Words in One Line" }
+
+pub fn Grade.count_in_words(self) -> Text {
+  if @word_count == 2 { "Two" } else { "Three" }
+}
+
+claim every grade: Grade { grade.word_count is 2 | 3 }

@@ -15,6 +15,9 @@ const attempts = 10
 pub data Request { groups: List<Group>, grade: Grade, count: Size, seed: u32 }
 pub data PuzzleSet { grade: Grade, seed: u32, puzzles: List<Puzzle> }
 
+// This is on every page, so that a key can be matched to its sheet, and the set made again.
+pub fn PuzzleSet.label(self) -> Text { "{@grade.name}, seed {@seed}" }
+
 pub spec fn is_from(puzzle: Puzzle, group: Group) -> Bool {
   puzzle.theme == group.name and every word in puzzle.words { group.words.has(word) }
 }

@@ -28,6 +28,8 @@ pub type Puzzle {
 
 pub fn Puzzle.row(self) -> Letters { tiles.row(@tiles) }
 
+pub fn Puzzle.answer(self) -> Text { @words.map(word => word.spelling).join(" + ") }
+
 pub fn Puzzle.score(self) -> Score { hiding.score(@row(), @words.map(word => word.letters)) }
 
 fn has_repeat(words: [Letters]) -> Bool {
