@@ -1,4 +1,6 @@
 // What the tests share: short ways to write words and rows, and slow, obvious models of the rules.
+import ./grades { Grade }
+import ./puzzle_sets { PuzzleSet, Request }
 import ./tiles { Tile }
 import ./word_list { Letters }
 
@@ -62,4 +64,39 @@ pub fn every_answer(row: [Char], listed: [Letters]) -> List<List<Text>> {
   var found = Set<List<Text>>()
   deal(row, [], listed.map(word => text_of(word)), edit found)
   found.keys()
+}
+
+pub fn set_of(text: Str, grade: Grade) -> PuzzleSet {
+  list = word_list.parse(text)
+  puzzle_sets.make(list, Request { groups: list.groups, grade, count: 8, seed: 1 })
+}
+
+pub data DrawnLetter { letter: Char, x: Int, y: Int, color: Text }
+
+fn attribute(tag: Str, name: Str) -> Text {
+  rest = tag.cut_text(" {name}=\"").1 else panic("the tag lacks an attribute")
+  rest.cut('"').0
+}
+
+fn coordinate(tag: Str, name: Str) -> Int {
+  attribute(tag, name).to_int() else panic("it isn't a number")
+}
+
+// The single letters in each slot of a page, from left to right.
+pub fn drawn_letters(svg: Str) -> List<List<DrawnLetter>> {
+  svg.split_text("<g ").list()[1..].map(slot => {
+    var found = List<DrawnLetter>()
+    for element in slot.split_text("<text").list()[1..] {
+      (tag, some(rest)) = element.cut('>') else panic("the tag isn't closed")
+      [letter] = rest.cut('<').0.char_list() else continue
+      found.push(DrawnLetter {
+        letter,
+        x: coordinate(tag, "x"),
+        y: coordinate(tag, "y"),
+        color: attribute(tag, "fill"),
+      })
+    }
+
+    found.sorted_by(drawn => drawn.x)
+  })
 }

@@ -6,6 +6,7 @@ import ./grades { Grade }
 import ./listing
 import ./puzzle_sets { PuzzleSet, Request }
 import ./puzzles
+import ./sheet
 import ./word_list { Group, WordList }
 
 const usual_count = 6
@@ -22,6 +23,7 @@ data Options {
   group: List<Text>,       // only weave words from this group
   count: Count?,           // how many puzzles, from 1 to 8 (default: up to 6)
   seed: u32?,              // make the same puzzles as an earlier run
+  sheet: cli.File?,        // save the puzzles here, as SVG
 }
 
 Options is cli.Cli {
@@ -71,9 +73,30 @@ fn make_set(options: Options) -> PuzzleSet {
   set
 }
 
+fn check_separate(one: cli.File?, other: cli.File?) {
+  (some(first), some(second)) = (one, other) else return
+
+  // `is_within` also catches two names for a file that doesn't exist yet.
+  is_clash = (io.is_same_file(first.path(), second.path())
+      or io.is_within(first.path(), second.path())) catch e {
+    fail Failure.bad_input("{e}")
+  }
+
+  if is_clash {
+    fail Failure.bad_input("\"{first.text()}\" and \"{second.text()}\" have to be separate files")
+  }
+}
+
+fn write_out(set: PuzzleSet, options: Options) {
+  if options.sheet is some(file) { io.save_or_print(file.path(), add => add(sheet.svg(set))) }
+  io.write_stdout(listing.text(set))
+}
+
 fn run(options: Options) {
+  check_separate(options.list, options.sheet)
+
   set = make_set(options)
-  io.write_stdout(listing.text(set)) catch e { fail Failure.lost_output("{e}") }
+  write_out(set, options) catch e { fail Failure.lost_output("{e}") }
 }
 
 fn report_error(exit_code: u8, message: Str) -> u8 {

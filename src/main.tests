@@ -77,3 +77,19 @@ test "a list that can't be used is explained" with scenarios {
     expect run_command("other") == refusal(2, "the list has no groups")
   })
 }
+
+test "saves the sheet, or says why it couldn't" with scenarios {
+  with_list(short_list, () => {
+    expect run_command("list --seed 1 --sheet sheet.svg") == run_command("list --seed 1")
+    expect scenarios.read_file("sheet.svg")?.contains(">medium, seed 1<") == true
+    expect run_command("list --sheet missing/sheet.svg").exit_code == 3
+  })
+}
+
+test "the list is never overwritten" with scenarios {
+  with_list(short_list, () => {
+    expect run_command("list --sheet ./list")
+      == refusal(2, "\"list\" and \"./list\" have to be separate files")
+    expect scenarios.read_file("list") == short_list
+  })
+}

@@ -1,0 +1,77 @@
+// What the sheet and the key share: an A4 page with a heading, and a slot for each puzzle.
+// Lengths are in tenths of a millimeter.
+import markup
+import unicode
+
+const page_width = 2100
+const page_height = 2970
+const margin = 140
+const slots_top = 450
+const widest_column = 130
+
+pub const line_width = page_width - 2 * margin
+pub const caption_height = 62
+pub const ink = "#22303c"
+pub const soft_ink = "#5d6b76"
+
+pub data Paint { fill: Str, edge: Str }
+
+pub fn slot_height(puzzle_count: Size) -> Int {
+  (page_height - margin - slots_top) / max(puzzle_count, 5)
+}
+
+// The distance from one tile to the next. A long row gets narrower tiles, so that it stays on a
+// line.
+pub fn column_width(tile_count: Size) -> Int { min(widest_column, line_width / tile_count) }
+
+// The font size at which the text fits on a line, even if its letters are all wide.
+pub fn caption_size(text: Str) -> Int {
+  min(40, line_width * 9 / (10 * unicode.display_width(text)))
+}
+
+// A capital that's centered on (x, y).
+pub fn letter(character: Char, x: Int, y: Int, size: Int, color: Str) -> Html {
+  shown = "{character}"
+  """
+    <text x="{x}" y="{y + size * 36 / 100}" font-size="{size}" font-weight="bold"
+      text-anchor="middle" fill="{color}">{shown}</text>
+    """
+}
+
+// A tile that fills its column, apart from a small gap on each side.
+pub fn tile(character: Char, column: Int, top: Int, width: Int, height: Int, paint: Paint) -> Html {
+  left = column * width
+  gap = width / 20
+  face =
+    letter(character, left + width / 2, top + height / 2, min(width * 3 / 4, height * 2 / 3), ink)
+  """
+    <rect x="{left + gap}" y="{top}" width="{width - 2 * gap}" height="{height}" rx="12"
+      fill="{paint.fill}" stroke="{paint.edge}" stroke-width="3"/>{face}
+
+    """
+}
+
+// Each slot is drawn from its own top left corner.
+pub fn svg(title: Str, advice: Str, label: Str, slots: [Html]) -> Text {
+  var placed = List<Html>()
+  for index, slot in slots {
+    top = slots_top + index * slot_height(slots.size)
+    placed.push("<g transform=\"translate({margin} {top})\">\n{slot}</g>\n")
+  }
+
+  picture: Html = """
+    <svg xmlns="http://www.w3.org/2000/svg" width="210mm" height="297mm"
+      viewBox="0 0 {page_width} {page_height}" font-family="Arial, Helvetica, sans-serif">
+    <title>{title}</title>
+    <rect width="{page_width}" height="{page_height}" fill="white"/>
+    <text x="{margin}" y="240" font-size="104" font-weight="bold" font-family="Georgia, serif"
+      fill="{ink}">{title}</text>
+    <text x="{margin}" y="325" font-size="40" fill="{ink}">{advice}</text>
+    <rect x="{margin}" y="378" width="{line_width}" height="4" fill="{ink}"/>
+    {placed}<text x="{page_width - margin}" y="{page_height - 110}" font-size="30" text-anchor="end"
+      fill="{soft_ink}">{label}</text>
+    </svg>
+
+    """
+  picture.xml()
+}

@@ -1,0 +1,23 @@
+import ./helpers { drawn_letters, set_of }
+
+test "each puzzle gets its row of tiles, all alike, and a line for each word" {
+  set = set_of("Animals: tiger, mouse, panda\nFoods: bread, honey, apple", :hard)
+  picture = svg(set)
+  slots = drawn_letters(picture)
+  expect slots.size == 2 and picture.count("<line ") == 6
+  for index, drawn in slots {
+    expect drawn.map(each => each.letter) == set.puzzles[index].row()
+    expect Set.of(drawn.map(each => (each.y, each.color))).size == 1
+    expect picture.contains(">{index + 1}. {set.puzzles[index].theme}<")
+    expect not set.puzzles[index].words.any(word => picture.contains(word.spelling))
+  }
+}
+
+test "the longest row stays between the margins" {
+  drawn = drawn_letters(svg(set_of("Films: The Sound of Music, Brief Encounters", :easy)))[0]
+  expect drawn.size == 30 and drawn.all(each => 30 <= each.x <= page.line_width - 30)
+}
+
+test "a group's name can't break the picture" {
+  expect svg(set_of("Fish & <chips>: cod, hake", :easy)).contains("Fish &amp; &lt;chips&gt;")
+}
