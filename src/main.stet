@@ -3,6 +3,7 @@ import cli
 import io
 import system
 import ./grades { Grade }
+import ./key
 import ./listing
 import ./puzzle_sets { PuzzleSet, Request }
 import ./puzzles
@@ -24,6 +25,7 @@ data Options {
   count: Count?,           // how many puzzles, from 1 to 8 (default: up to 6)
   seed: u32?,              // make the same puzzles as an earlier run
   sheet: cli.File?,        // save the puzzles here, as SVG
+  key: cli.File?,          // save their answers here, as SVG
 }
 
 Options is cli.Cli {
@@ -89,11 +91,14 @@ fn check_separate(one: cli.File?, other: cli.File?) {
 
 fn write_out(set: PuzzleSet, options: Options) {
   if options.sheet is some(file) { io.save_or_print(file.path(), add => add(sheet.svg(set))) }
+  if options.key is some(file) { io.save_or_print(file.path(), add => add(key.svg(set))) }
   io.write_stdout(listing.text(set))
 }
 
 fn run(options: Options) {
   check_separate(options.list, options.sheet)
+  check_separate(options.list, options.key)
+  check_separate(options.sheet, options.key)
 
   set = make_set(options)
   write_out(set, options) catch e { fail Failure.lost_output("{e}") }

@@ -1,5 +1,7 @@
 // These tests run the real main on a simulated machine.
 import server/scenarios { CommandResult, run_command }
+import ./helpers { drawn_letters }
+import ./page
 
 const short_list = "Animals: tiger, mouse\nFoods: ice cream, custard\n"
 
@@ -9,6 +11,12 @@ fn with_list(text: Str, scene: fn()) {
 
 fn refusal(exit_code: u8, message: Str) -> CommandResult {
   CommandResult { exit_code, stderr: "weave: {message}\n" }
+}
+
+fn rows_in(file: Str) -> List<List<Char>> {
+  picture = scenarios.read_file(file) else panic("the page wasn't saved")
+  drawn_letters(picture)
+    .map(slot => slot.filter(each => each.color == page.ink).map(each => each.letter))
 }
 
 test "prints the rows and then their answers" with scenarios {
@@ -90,6 +98,22 @@ test "the list is never overwritten" with scenarios {
   with_list(short_list, () => {
     expect run_command("list --sheet ./list")
       == refusal(2, "\"list\" and \"./list\" have to be separate files")
+    expect run_command("list --key list").exit_code == 2
     expect scenarios.read_file("list") == short_list
+  })
+}
+
+test "the key has the same rows as its sheet, even with no seed" with scenarios {
+  with_list(short_list, () => {
+    expect run_command("list --sheet sheet.svg --key key.svg").exit_code == 0
+    expect rows_in("sheet.svg").size == 2 and rows_in("key.svg") == rows_in("sheet.svg")
+  })
+}
+
+test "the key doesn't overwrite the sheet" with scenarios {
+  with_list(short_list, () => {
+    expect run_command("list --sheet a.svg --key ./a.svg")
+      == refusal(2, "\"a.svg\" and \"./a.svg\" have to be separate files")
+    expect scenarios.read_file("a.svg") is none
   })
 }

@@ -19,9 +19,15 @@ expect_text() {
 }
 
 echo 'Animals: tiger, mouse, panda' > list
-expect_exit 0 "$PROGRAM" list --grade hard --seed 1
+expect_exit 0 "$PROGRAM" list --grade hard --seed 1 --sheet sheet.svg --key key.svg
 expect_text out 'Three Words in One Line (hard, seed 1)'
 expect_text out PANDA
+expect_text sheet.svg 'hard, seed 1'
+expect_text key.svg PANDA
+
+ln -s list link.svg
+expect_exit 2 "$PROGRAM" list --key link.svg
+expect_text list 'Animals: tiger'
 
 expect_exit 1 "$PROGRAM" list --count 2
 expect_text err 'found only 1 puzzle.'

@@ -1,0 +1,87 @@
+// The page of answers: each row again, with its words lifted onto colored tracks above it.
+import markup
+import ./page { Paint }
+import ./puzzle_sets { PuzzleSet }
+import ./puzzles { Puzzle }
+
+// Each track has its own height too, so the key still works when it's printed in gray.
+const track_paints = [
+  Paint { fill: "#dcebfa", edge: "#0b5cad" },
+  Paint { fill: "#fde6d2", edge: "#b84a00" },
+  Paint { fill: "#d9f2e6", edge: "#00704f" },
+]
+
+// The tracks are levels 0, 1 and perhaps 2, from the top, and the row is the level below them.
+data Grid { column_width: Int, level_height: Int }
+
+fn Grid.x(self, column: Int) -> Int { column * @column_width + @column_width / 2 }
+fn Grid.top(self, level: Int) -> Int { page.caption_height + level * @level_height }
+fn Grid.y(self, level: Int) -> Int { @top(level) + @level_height * 45 / 100 }
+fn Grid.bead_radius(self) -> Int { min(@column_width, @level_height) * 45 / 100 }
+
+fn rail(grid: Grid, track: Int, tile_count: Size) -> Html {
+  y = grid.y(track)
+  """
+    <line x1="8" x2="{tile_count * grid.column_width - 8}" y1="{y}" y2="{y}" opacity="0.55"
+      stroke="{track_paints[track].edge}" stroke-width="9" stroke-linecap="round"/>
+
+    """
+}
+
+// A letter as a bead on its track, with a stem down to the tile that it came from.
+fn bead(grid: Grid, letter: Char, column: Int, track: Int, row_top: Int) -> Html {
+  paint = track_paints[track]
+  (x, y) = (grid.x(column), grid.y(track))
+  face = page.letter(letter, x, y, grid.bead_radius() * 4 / 3, paint.edge)
+  """
+    <line x1="{x}" x2="{x}" y1="{y}" y2="{row_top}" stroke="{paint.edge}" stroke-width="3"
+      stroke-dasharray="4 6"/>
+    <circle cx="{x}" cy="{y}" r="{grid.bead_radius()}" fill="{paint.fill}" stroke="{paint.edge}"
+      stroke-width="3"/>{face}
+
+    """
+}
+
+fn caption(number: Int, puzzle: Puzzle) -> Html {
+  heading = "{number}. {puzzle.theme}:"
+  var words = List<Html>()
+  for track, word in puzzle.words {
+    joiner = if track == 0 { " " } else { " + " }
+    words.push("{joiner}<tspan fill=\"{track_paints[track].edge}\">{word.spelling}</tspan>")
+  }
+
+  size = page.caption_size("{heading} {puzzle.answer()}")
+  """
+    <text y="40" font-size="{size}" font-weight="bold" fill="{page.ink}">{heading}{words}</text>
+
+    """
+}
+
+fn slot(number: Int, puzzle: Puzzle, height: Int) -> Html {
+  grid = Grid {
+    column_width: page.column_width(puzzle.tiles.size),
+    level_height: (height * 92 / 100 - page.caption_height) / (puzzle.words.size + 1),
+  }
+
+  row_top = grid.top(puzzle.words.size)
+  var shapes: List<Html> = [caption(number, puzzle)]
+  for track in 0..puzzle.words.size { shapes.push(rail(grid, track, puzzle.tiles.size)) }
+  for column, tile in puzzle.tiles {
+    paint = track_paints[tile.track]
+    shapes.push(bead(grid, tile.letter, column, tile.track, row_top))
+    shapes.push(
+      page.tile(tile.letter, column, row_top, grid.column_width, grid.level_height, paint)
+    )
+  }
+
+  "{shapes}"
+}
+
+pub fn svg(set: PuzzleSet) -> Text {
+  height = page.slot_height(set.puzzles.size)
+  var slots = List<Html>()
+  for index, puzzle in set.puzzles { slots.push(slot(index + 1, puzzle, height)) }
+
+  advice = "Each word is lifted onto its own track. Matching letters can sometimes trade places."
+  page.svg("{set.grade.title()}: Key", advice, set.label(), slots)
+}
