@@ -24,3 +24,6 @@
 - An entry with a digit, a symbol or fewer than two letters stops the run, with its line number.
 - The groups take turns on a sheet, in a random order. One that runs out leaves its turns to the rest.
 - No word is woven twice on a sheet, even if it's in two groups.
+- If the ten weaves that best suit the grade all have a second answer, other words are tried.
+- Two outputs, or an output and the list, can't be the same file. Any other file is replaced.
+- The sheet is saved before the key, so a run that exits with 3 may have saved only the sheet.

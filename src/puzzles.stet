@@ -10,6 +10,9 @@ import ./word_list { Letters, Word }
 // Any more, and the tiles on one line of a page would be too small to read.
 pub const max_tiles = 30
 
+// If this many of the best weaves all have a second answer, other words are a better bet.
+const weaves_to_check = 10
+
 pub spec fn letters_of(words: [Word]) -> [Letters] { words.map(word => word.letters) }
 
 // A word's position in `words` is its track.
@@ -42,6 +45,11 @@ fn has_repeat(words: [Letters]) -> Bool {
   false
 }
 
+// A word such as CATFISH, in a list with CAT and FISH, gives any row that it's in a second answer.
+fn is_compound(word: Letters, listed: [Letters]) -> Bool {
+  not separation.has_one_answer(word, [word], listed)
+}
+
 // The positions of the weaves, from the one whose score is nearest the aim to the furthest.
 fn ranking(weaves: [List<Tile>], answer: [Letters], aim: Score) -> List<Int> {
   misses = weaves.map(weave => (hiding.score(tiles.row(weave), answer) - aim).abs())
@@ -66,9 +74,10 @@ pub fn make(
 
   answer = words.map(word => word.letters)
   if answer.sum(word => word.size) > max_tiles or has_repeat(answer) { return none }
+  if answer.any(word => is_compound(word, listed)) { return none }
 
   weaves = weaving.weaves(answer, grade.longest_piece, edit rng)
-  for at in ranking(weaves, answer, grade.aim) {
+  for at in ranking(weaves, answer, grade.aim).first_items(weaves_to_check) {
     if separation.has_one_answer(tiles.row(weaves[at]), answer, listed) {
       return Puzzle { theme, grade, words, tiles: weaves[at] }
     }
