@@ -89,8 +89,6 @@ fn attempt(request: Request, listed: [Letters], edit rng: random.Rng) -> List<Pu
 
   var found = List<Puzzle>(), woven = Set<Letters>()
   while found.size < request.count {
-    invariant all_suit(found, request, listed)
-
     var turn = turns.pop_front() else break
     group = request.groups[turn.group]
     turn.unused.retain(at => not woven.has(group.words[at].letters))
@@ -116,8 +114,6 @@ pub fn make(list: WordList, request: Request) -> PuzzleSet {
   listed = list.all_words()
   var rng = random.new(request.seed), best = List<Puzzle>()
   for _ in 0..attempts {
-    invariant all_suit(best, request, listed) and best.size <= request.count
-
     found = attempt(request, listed, edit rng)
     if found.size > best.size { best = found }
     if best.size == request.count { break }

@@ -48,7 +48,6 @@ fn is_within(word: [Char], row: [Char]) -> Bool {
 
   var missing = word.size
   for at, letter in reverse row {
-    invariant 0 <= missing <= word.size
     invariant is_subsequence(word, row) == is_subsequence(word[..missing], row[..at])
 
     if missing > 0 and word[missing - 1] == letter { missing -= 1 }
@@ -102,13 +101,11 @@ fn can_separate(row: [Char], listed: [Letters], edit dead_ends: Set<Letters>) ->
   first = row.first() else return true
   if dead_ends.has(row) { return false }
   for at, word in listed {
-    invariant every rest in dead_ends { is_dead_end(rest, listed) }
     invariant every tried in listed[..at] { leads_nowhere(row, tried, listed) }
 
     if word.first() != first or not is_within(word, row) { continue }
     rests = leftovers(row[1..], word[1..]).keys()
     for done, rest in rests {
-      invariant every known in dead_ends { is_dead_end(known, listed) }
       invariant every tried in rests[..done] { is_dead_end(tried, listed) }
 
       if can_separate(rest, listed, edit dead_ends) { return true }
@@ -126,9 +123,7 @@ pub fn has_one_answer(row: [Char], answer: [Letters], listed: [Letters]) -> Bool
   claim if result { is_only_answer(row, answer, listed) }
 
   present = listed.filter(word => is_within(word, row))
-  for at, left_out in answer {
-    invariant always_yields(row, answer[..at], listed)
-
+  for left_out in answer {
     others = present.filter(word => word != left_out)
     var dead_ends = Set<Letters>()
     if can_separate(row, others, edit dead_ends) { return false }

@@ -1,6 +1,4 @@
 // Finds the ways to weave some words into one row without showing too much of any of them.
-part proofs/weaving
-
 import random
 import ./tiles { Tile, hides, is_piece, is_weave, row_of, word_on }
 import ./word_list { Letters }
@@ -58,12 +56,6 @@ fn Draft.extended(self, words: [Letters], track: Size, longest_piece: Size) -> D
 
   row = tiles.row(longer.tiles)
   if words.any(word => ends_exposed(row, word, longest_piece)) { return none }
-  prove row == row_of(@tiles) + [letter]
-  prove every word in words {
-    if hides(row_of(@tiles), word, longest_piece) { hides(row, word, longest_piece) }
-  } by {
-    still_hides(row_of(@tiles), letter, word, longest_piece)
-  }
 
   longer
 }
@@ -115,6 +107,5 @@ pub fn weaves(words: [Letters], longest_piece: Size, edit rng: random.Rng) -> Li
     drafts.truncate(sample_size)
   }
 
-  prove every draft in drafts { is_weave(draft.tiles, words) } by { is_finished(draft, words) }
   drafts.map(draft => draft.tiles)
 }

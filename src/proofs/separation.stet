@@ -89,13 +89,11 @@ proof fn lift_track(tiles: [Tile], track: Int) {
   if tiles.last() is some(last) {
     before = tiles[..tiles.size - 1]
     lift_track(before, track)
-    prove tiles == before + [last]
     prove row_of(tiles) == row_of(before) + [last.letter]
     if last.track == track {
       prove word_on(tiles, track) == word_on(before, track) + [last.letter]
       prove without_track(tiles, track) == without_track(before, track)
     } else {
-      prove word_on(tiles, track) == word_on(before, track)
       prove row_of(without_track(tiles, track))
         == row_of(without_track(before, track)) + [last.letter]
       stays_within(word_on(tiles, track), row_of(tiles))
@@ -120,7 +118,6 @@ proof fn first_word_leads_on(tiles: [Tile], listed: [Letters]) {
   rest = without_track(tiles, track)
   lift_track(tiles, track)
   lift_track(tiles[1..], track)
-  prove tiles == [tiles[0]] + tiles[1..]
   prove word_on(tiles, track) == [tiles[0].letter] + word_on(tiles[1..], track)
   prove rest == without_track(tiles[1..], track)
   prove leaves(row_of(tiles)[1..], word_on(tiles, track)[1..], row_of(rest))
@@ -129,6 +126,8 @@ proof fn first_word_leads_on(tiles: [Tile], listed: [Letters]) {
   }
 
   prove is_separation(rest, listed)
+
+  // So this is a leftover that the search can't have ruled out.
   prove not is_dead_end(row_of(rest), listed)
 }
 
@@ -156,6 +155,7 @@ proof fn is_needed(row: [Char], needed: [Char], listed: [Letters], others: [Lett
       lift_track(tiles, tile.track)
     }
 
+    // Some track spells a word that isn't among the others, and that can only be `needed`.
     prove not is_separation(tiles, others)
   }
 }
@@ -182,7 +182,6 @@ proof fn no_tile_is_spare(tiles: [Tile], answer: [Letters]) {
   at = tiles.find_where(tile => word_on(tiles, tile.track) == last) else return
   track = tiles[at].track
   rest = without_track(tiles, track)
-  lift_track(tiles, track)
   prove tiles.size == last.size + rest.size
   prove every tile in tiles {
     if tile.track != track {
