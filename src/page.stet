@@ -9,6 +9,9 @@ const margin = 140
 const slots_top = 450
 const widest_column = 130
 
+// Without this, a browser adds margins of its own, and the page spills onto a second sheet.
+const print_style: Html = "<style>@page \{ size: A4; margin: 0 }</style>"
+
 pub const line_width = page_width - 2 * margin
 pub const caption_height = 62
 pub const ink = "#22303c"
@@ -24,9 +27,9 @@ pub fn slot_height(puzzle_count: Size) -> Int {
 // line.
 pub fn column_width(tile_count: Size) -> Int { min(widest_column, line_width / tile_count) }
 
-// The font size at which the text fits on a line, even if its letters are all wide.
+// The font size at which the text fits on a line, if a bold capital is 3/4 as wide as that.
 pub fn caption_size(text: Str) -> Int {
-  min(40, line_width * 9 / (10 * unicode.display_width(text)))
+  min(40, line_width * 4 / (3 * unicode.display_width(text)))
 }
 
 // A capital that's centered on (x, y).
@@ -63,6 +66,7 @@ pub fn svg(title: Str, advice: Str, label: Str, slots: [Html]) -> Text {
     <svg xmlns="http://www.w3.org/2000/svg" width="210mm" height="297mm"
       viewBox="0 0 {page_width} {page_height}" font-family="Arial, Helvetica, sans-serif">
     <title>{title}</title>
+    {print_style}
     <rect width="{page_width}" height="{page_height}" fill="white"/>
     <text x="{margin}" y="240" font-size="104" font-weight="bold" font-family="Georgia, serif"
       fill="{ink}">{title}</text>
