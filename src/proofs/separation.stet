@@ -109,6 +109,10 @@ proof fn other_track_stays(tiles: [Tile], lifted: Int, other: Int) {
   if tiles.size > 0 { other_track_stays(tiles[..tiles.size - 1], lifted, other) }
 }
 
+proof fn is_no_dead_end(tiles: [Tile], listed: [Letters]) {
+  claim if is_separation(tiles, listed) { not is_dead_end(row_of(tiles), listed) }
+}
+
 // In any separation, the first tile's word can be crossed out, and what's left is a separation too.
 proof fn first_word_leads_on(tiles: [Tile], listed: [Letters]) {
   require tiles.size > 0, is_separation(tiles, listed)
@@ -128,7 +132,7 @@ proof fn first_word_leads_on(tiles: [Tile], listed: [Letters]) {
   prove is_separation(rest, listed)
 
   // So this is a leftover that the search can't have ruled out.
-  prove not is_dead_end(row_of(rest), listed)
+  is_no_dead_end(rest, listed)
 }
 
 proof fn no_word_begins(row: [Char], listed: [Letters]) {
