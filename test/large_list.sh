@@ -16,9 +16,19 @@ awk 'BEGIN {
   }
 }' > list
 
+check_grade() {
+  "$PROGRAM" list --grade "$1" --count 8 --seed 1 --sheet "$1.svg" --key "$1-key.svg" > "$1.txt"
+  test "$(grep -c 'hiding score' "$1.txt")" = 8
+  test "$(grep -c '<g ' "$1.svg")" = 8
+  test "$(grep -c '<g ' "$1-key.svg")" = 8
+}
+
+checks=
 for grade in easy medium hard expert; do
-  "$PROGRAM" list --grade $grade --count 8 --seed 1 --sheet sheet.svg --key key.svg > out
-  test "$(grep -c 'hiding score' out)" = 8
-  test "$(grep -c '<g ' sheet.svg)" = 8
-  test "$(grep -c '<g ' key.svg)" = 8
+  check_grade $grade &
+  checks="$checks $!"
 done
+
+status=0
+for check in $checks; do wait "$check" || status=1; done
+exit $status
