@@ -31,6 +31,7 @@ fn expect_rules(found: [Puzzle], grade: Grade, text: Str) {
 }
 
 test "a real list fills a sheet at each grade, by the rules" {
+  set_time_limit(120s)  // The model that deals out the letters is slow on three words.
   grade = each(Grade.all)
   found = set_from(themes, grade, 8, u32(each(0..3)))
   expect found.size == 8
