@@ -29,7 +29,11 @@ pub type Puzzle {
   claim all_differ(letters_of(@words))
   claim @tiles.size <= max_tiles
 
-pub fn Puzzle.row(self) -> Letters { tiles.row(@tiles) }
+pub fn Puzzle.row(self) -> Letters {
+  claim result == row_of(@tiles)
+
+  tiles.row(@tiles)
+}
 
 pub fn Puzzle.answer(self) -> Text { @words.map(word => word.spelling).join(" + ") }
 

@@ -2,7 +2,7 @@ import ./helpers { every_weave, longest_shared_piece, text_of, words_in }
 
 fn puzzle_of(words: Str, grade: Grade, others: Str = "") -> Puzzle? {
   var rng = random.new(1)
-  chosen = words.words().map(word => Word { spelling: word, letters: word.char_list() })
+  chosen = words.words().map(word => word_list.parse_word(word))
   make("Things", chosen, grade, words_in("{words} {others}"), edit rng)
 }
 

@@ -5,7 +5,11 @@ import unicode
 pub type Letters = List<Char>
 
 // The spelling keeps its spaces and punctuation, for the key. Only the letters tell words apart.
-pub data Word { spelling: Text, letters: Letters }
+pub type Word { pub readonly spelling: Text, pub readonly letters: Letters }
+  // An answer that prints the spelling shows the very letters that were woven.
+  claim @letters == letters_in(@spelling)
+  claim @letters.size >= 2
+
 pub data Group { name: Text, words: List<Word> }
 pub data WordList { groups: List<Group> }
 
@@ -33,6 +37,11 @@ pub fn WordList.all_words(self) -> List<Letters> {
 }
 
 pub fn Group.is_named(self, name: Str) -> Bool { unicode.name_key(@name) == unicode.name_key(name) }
+
+// Spaces, hyphens, periods and apostrophes get no tile, and every other character does.
+pub spec fn letters_in(spelling: Str) -> [Char] {
+  spelling.char_list().filter(each => not (each.is_space() or each is '-' | '.' | '\'' | '’'))
+}
 
 fn has_no_tile(character: Char) -> Bool {
   character.is_space() or character is '-' | '.' | '\'' | '’'

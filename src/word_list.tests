@@ -1,3 +1,5 @@
+import ./typed_lists { Entry }
+
 fn summary(text: Str) -> Text {
   parse(text).groups
     .map(group => "{group.name}={group.words.map(word => word.spelling).join("+")}")
@@ -27,6 +29,11 @@ test "only letters get tiles" {
   expect parse_word("St. John’s-wort").letters == "STJOHNSWORT".char_list()
   expect parse_word("Soße").letters == "SOSSE".char_list()
   expect parse_word("ёж").letters == "ЁЖ".char_list()
+}
+
+test "an entry keeps its spelling in capitals, and has a tile for each letter" (entry: Entry) {
+  word = parse_word(entry.typed())
+  expect word.spelling == entry.spelling() and word.letters == entry.letters()
 }
 
 test "a mistake is reported with its line" {
