@@ -1,10 +1,27 @@
-import ./helpers { SmallWord, every_answer, longest_shared_piece, spelled, text_of }
+import ./helpers { SmallWord, every_answer, longest_shared_piece, spelled, text_of, words_in }
 
 const themes: Str = embed "../examples/themes.txt"
 
 fn set_from(text: Str, grade: Grade, count: Size, seed: u32) -> List<Puzzle> {
   list = word_list.parse(text)
   make(list, Request { groups: list.groups, grade, count, seed }).puzzles
+}
+
+// Each group's words, from a list in plain English. This doesn't use the parser, so that a word
+// which that lost would still count as a second answer here.
+fn plain_groups(text: Str) -> Map<Text, List<Letters>> {
+  var groups = Map<Text, List<Letters>>(), name = ""
+  for line in text.lines() {
+    if line.starts_with("#") { continue }
+    if line.ends_with(":") {
+      name = line.trim_suffix(":")
+    } else {
+      entries = words_in(line.upper_ascii().replace(" ", "").replace(",", " "))
+      groups.get_or_insert(name, []).append(entries)
+    }
+  }
+
+  groups
 }
 
 // The numbers are written out, so that a slip in the table of grades is noticed.
@@ -16,10 +33,12 @@ fn expect_rules(found: [Puzzle], grade: Grade, text: Str) {
     :expert => (3, 1)
   }
 
-  listed = word_list.parse(text).all_words()
+  groups = plain_groups(text)
+  listed = groups.values().flat_map(words => words)
   for puzzle in found {
     answer = puzzle.words.map(word => text_of(word.letters)).sorted()
     expect answer.size == word_count
+    expect puzzle.words.all(word => groups[puzzle.theme].has(word.letters))
     expect every_answer(puzzle.row(), listed) == [answer]
     expect puzzle.words.all(
       word => longest_shared_piece(puzzle.row(), word.letters) <= longest_piece
@@ -48,7 +67,7 @@ test "the rules hold for words that are easily confused" (
   grade: Grade,
   seed: u32,
 ) {
-  text = "First: {entries(first)}\nSecond: {entries(second)}"
+  text = "First:\n{entries(first)}\nSecond:\n{entries(second)}"
   expect_rules(set_from(text, grade, 3, seed), grade, text)
 }
 

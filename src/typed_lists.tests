@@ -36,3 +36,44 @@ pub fn Entry.spelling(self) -> Text {
 pub fn Entry.letters(self) -> Letters {
   (@first.capitals + @rest.map(((_, letter)) => letter.capitals).join("")).char_list()
 }
+
+// Headings with the same `group` differ only in their capitals and spaces.
+pub table Heading | typed: Str       | printed: Str   | group: Int {
+  foods           | "Foods"          | "Foods"        | 0
+  foods_again     | " FOODS "        | "FOODS"        | 0
+  pets            | "Pets, or not"   | "Pets, or not" | 1
+  pets_again      | "pets,  or\tnot" | "pets, or not" | 1
+  other           | "1920s"          | "1920s"        | 2
+}
+
+pub table Separator | typed: Str {
+  comma             | ","
+  loose_commas      | " , ,\t"
+  new_line          | "\n"
+  windows_lines     | ",\r\n\r\n  "
+  comment           | " # Birds: hen, owl\n"
+}
+
+pub data Section { heading: Heading, entries: List<(Separator, Entry)> }
+
+pub fn typed_list(sections: [Section]) -> Text {
+  sections
+    .map(section => {
+      entries = section.entries.map(((separator, entry)) => separator.typed + entry.typed())
+      "{section.heading.typed}:{entries.join("")}"
+    })
+    .join("\n")
+}
+
+// Each group's name and spellings, in the order that they first appear.
+pub fn meaning(sections: [Section]) -> List<(Text, List<Text>)> {
+  var groups = Map<Int, (Text, List<Entry>)>()
+  for section in sections {
+    edit group = groups.get_or_insert(section.heading.group, (section.heading.printed, []))
+    for (_, entry) in section.entries {
+      if group.1.all(earlier => earlier.letters() != entry.letters()) { group.1.push(entry) }
+    }
+  }
+
+  groups.values().map(((name, entries)) => (name, entries.map(entry => entry.spelling())))
+}

@@ -47,8 +47,12 @@ fn has_no_tile(character: Char) -> Bool {
   character.is_space() or character is '-' | '.' | '\'' | '’'
 }
 
+fn spelling_of(entry: Str) -> Text { unicode.nfc(unicode.upper(unicode.words(entry).join(" "))) }
+
 pub fn parse_word(entry: Str) -> Word {
-  spelling = unicode.nfc(unicode.upper(unicode.words(entry).join(" ")))
+  claim if succeeds { result.spelling == spelling_of(entry) }
+
+  spelling = spelling_of(entry)
   letters = spelling.char_list().filter(character => not has_no_tile(character))
   if not letters.all(unicode.is_letter) { fail Problem.not_a_letter(entry) }
   if letters.size < 2 { fail Problem.too_short(entry) }
@@ -61,10 +65,47 @@ fn parse_name(heading: Str) -> Text {
   name
 }
 
+// A line of the file, without its comment.
+data Line { heading: Text?, entries: List<Text> }
+
+fn split_line(line: Str) -> Line {
+  (content, _) = line.cut('#')
+  (before_colon, after_colon) = content.cut(':')
+  parts = (after_colon else before_colon).split(',').map(part => "{unicode.trim(part)}")
+  Line {
+    heading: if after_colon is none { none } else { before_colon },
+    entries: parts.filter(entry => not entry.is_empty()),
+  }
+}
+
+fn lines_of(text: Str) -> List<Line> {
+  text.trim_prefix("\u{feff}").lines().map(line => split_line(line))
+}
+
+spec fn has_letters(words: [Word], letters: [Char]) -> Bool {
+  any word in words { word.letters == letters }
+}
+
+spec fn is_listed(groups: [Group], letters: [Char]) -> Bool {
+  any group in groups { has_letters(group.words, letters) }
+}
+
+spec fn keeps_words(before: [Group], after: [Group]) -> Bool {
+  every letters: [Char] {
+    if is_listed(before, letters) { is_listed(after, letters) }
+  }
+}
+
+spec fn has_entries(groups: [Group], line: Line) -> Bool {
+  every entry in line.entries { is_listed(groups, letters_in(spelling_of(entry))) }
+}
+
 // `current` is the position of the group that the latest heading named.
 type Reader { groups: List<Group> = [], current: Int? = none }
 
 fn Reader.open_group(edit self, name: Str) {
+  claim keeps_words(old @groups, @groups)
+
   @current = @groups.find_where(group => group.is_named(name))
   if @current is none {
     @current = @groups.size
@@ -72,34 +113,50 @@ fn Reader.open_group(edit self, name: Str) {
   }
 }
 
-fn Reader.read_line(edit self, line: Str) {
-  (content, _) = line.cut('#')
-  (before_colon, after_colon) = content.cut(':')
-  if after_colon is not none { @open_group(parse_name(before_colon)) }
+fn Reader.add_entry(edit self, entry: Str) {
+  claim keeps_words(old @groups, @groups)
+  claim if succeeds { is_listed(@groups, letters_in(spelling_of(entry))) }
 
-  for part in (after_colon else before_colon).split(',') {
-    entry = unicode.trim(part)
-    if entry.is_empty() { continue }
-    current = @current else fail Problem.no_group(entry)
-    @groups[current].words.push(parse_word(entry))
-  }
+  current = @current else fail Problem.no_group(entry)
+  @groups[current].words.push(parse_word(entry))
+}
+
+fn Reader.read_line(edit self, line: Line) {
+  claim keeps_words(old @groups, @groups)
+  claim if succeeds { has_entries(@groups, line) }
+
+  if line.heading is some(heading) { @open_group(parse_name(heading)) }
+  for entry in line.entries { @add_entry(entry) }
 }
 
 fn without_repeats(words: [Word]) -> List<Word> {
-  var by_letters = Map<Letters, Word>()
+  claim every word in words { has_letters(result, word.letters) }
+
+  var kept = List<Word>(), seen = Set<Letters>()
   for word in words {
-    if not by_letters.has(word.letters) { by_letters[word.letters] = word }
+    if seen.add(word.letters) { kept.push(word) }
   }
 
-  by_letters.values()
+  kept
 }
 
 pub fn parse(text: Str) -> WordList {
+  // No entry is lost, so each of them counts in the search for a second answer.
+  claim if succeeds {
+    every line in lines_of(text) {
+      every entry in line.entries { result.all_words().has(letters_in(spelling_of(entry))) }
+    }
+  }
+
+  lines = lines_of(text)
   var reader = Reader {}
-  for index, line in text.trim_prefix("\u{feff}").lines() {
+  for index, line in lines {
+    invariant every done in lines[..index] { has_entries(reader.groups, done) }
+
     reader.read_line(line) catch problem { fail BadLine { number: index + 1, problem } }
   }
 
-  for edit group in reader.groups { group.words = without_repeats(group.words) }
-  WordList { groups: reader.groups }
+  WordList {
+    groups: reader.groups.map(group => Group { ..group, words: without_repeats(group.words) }),
+  }
 }

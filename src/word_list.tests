@@ -1,4 +1,4 @@
-import ./typed_lists { Entry }
+import ./typed_lists { Entry, Section, meaning, typed_list }
 
 fn summary(text: Str) -> Text {
   parse(text).groups
@@ -10,6 +10,25 @@ test "words follow their group's name, between commas or on lines of their own" 
   expect summary("Foods: pie, jam,\n  bun\n\nFarm  animals:\ncow # or calf\n# hen\n")
     == "Foods=PIE+JAM+BUN Farm animals=COW"
   expect summary("") == ""
+}
+
+test "a list is read as it was meant" (sections: List<Section>) {
+  groups = parse(typed_list(sections)).groups
+  expect groups.map(group => (group.name, group.words.map(word => word.spelling)))
+    == meaning(sections)
+}
+
+// A different word for each number, with the letters A to J for its digits.
+fn numbered_word(number: Int) -> Text {
+  "W" + "{number}".char_list().map(digit => "{Char(u8(Int(digit) + 17))}").join("")
+}
+
+test "nothing is dropped from a long line, a long group or a list of many groups" {
+  words = List.filled_by(1100, number => numbered_word(number))
+  expect summary("All: {words.join(each(",", "\n", "\nAll:"))}") == "All={words.join("+")}"
+  expect summary(words[..300].map(word => "{word}: {word}").join("\n"))
+    == words[..300].map(word => "{word}={word}").join(" ")
+  expect summary("Long: {words.join("")}") == "Long={words.join("")}"
 }
 
 test "a file from a Windows editor reads the same" {

@@ -16,6 +16,13 @@ awk 'BEGIN {
   }
 }' > list
 
+# The list's last two words still count: they make QJXZ a compound, so it can't be woven.
+{ echo 'Odd: qjxz, zzqq'; cat list; } > longer
+"$PROGRAM" longer --group Odd --seed 1 > odd.txt
+grep -q QJXZ odd.txt
+printf 'qj\nxz\n' >> longer
+"$PROGRAM" longer --group Odd --seed 1 2>&1 | grep -q 'found no puzzles'
+
 check_grade() {
   "$PROGRAM" list --grade "$1" --count 8 --seed 1 --sheet "$1.svg" --key "$1-key.svg" > "$1.txt"
   test "$(grep -c 'hiding score' "$1.txt")" = 8
