@@ -51,6 +51,7 @@ pub table Separator | typed: Str {
   loose_commas      | " , ,\t"
   new_line          | "\n"
   windows_lines     | ",\r\n\r\n  "
+  mac_line          | "\r"
   comment           | " # Birds: hen, owl\n"
 }
 

@@ -78,8 +78,21 @@ fn split_line(line: Str) -> Line {
   }
 }
 
+// Old Macs and word processors end lines with these. As spaces, they'd run two entries into one.
+const other_line_breaks: List<Text> = [
+  "\r\n",
+  "\r",
+  "\u{b}",
+  "\u{c}",
+  "\u{85}",
+  "\u{2028}",
+  "\u{2029}",
+]
+
 fn lines_of(text: Str) -> List<Line> {
-  text.trim_prefix("\u{feff}").lines().map(line => split_line(line))
+  var plain: Text = text.trim_prefix("\u{feff}")
+  for line_break in other_line_breaks { plain = plain.replace(line_break, "\n") }
+  plain.lines().map(line => split_line(line))
 }
 
 spec fn has_letters(words: [Word], letters: [Char]) -> Bool {

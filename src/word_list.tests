@@ -35,6 +35,12 @@ test "a file from a Windows editor reads the same" {
   expect summary("\u{feff}Foods:\r\npie\r\njam\r\n") == "Foods=PIE+JAM"
 }
 
+test "any kind of line break ends an entry or a comment, and counts as one line" {
+  end = each("\n", "\r\n", "\r", "\u{b}", "\u{c}", "\u{85}", "\u{2028}", "\u{2029}")
+  expect summary("Foods:{end}pie{end}jam # or jelly{end}bun") == "Foods=PIE+JAM+BUN"
+  expect parse("Foods:{end}{end}7up") fails BadLine { number: 3, .. }
+}
+
 test "a group that's named again is continued" {
   expect summary("Foods: pie\nPets: cat\nFOODS: jam\nbun") == "Foods=PIE+JAM+BUN Pets=CAT"
 }
