@@ -40,11 +40,16 @@ pub fn Group.is_named(self, name: Str) -> Bool { unicode.name_key(@name) == unic
 
 // Spaces, hyphens, periods and apostrophes get no tile, and every other character does.
 pub spec fn letters_in(spelling: Str) -> [Char] {
-  spelling.char_list().filter(each => not (each.is_space() or each is '-' | '.' | '\'' | '’'))
+  spelling.char_list().filter(each => not (each.is_space() or each is '-' | '.' | '\'' | '’' | 'ʼ'))
 }
 
 fn has_no_tile(character: Char) -> Bool {
-  character.is_space() or character is '-' | '.' | '\'' | '’'
+  character.is_space() or character is '-' | '.' | '\'' | '’' | 'ʼ'
+}
+
+// Unicode counts a few invisible fillers as letters, and they'd get a blank tile.
+fn is_visible_letter(character: Char) -> Bool {
+  unicode.is_letter(character) and not unicode.is_default_ignorable(character)
 }
 
 fn spelling_of(entry: Str) -> Text { unicode.nfc(unicode.upper(unicode.words(entry).join(" "))) }
@@ -54,7 +59,7 @@ pub fn parse_word(entry: Str) -> Word {
 
   spelling = spelling_of(entry)
   letters = spelling.char_list().filter(character => not has_no_tile(character))
-  if not letters.all(unicode.is_letter) { fail Problem.not_a_letter(entry) }
+  if not letters.all(is_visible_letter) { fail Problem.not_a_letter(entry) }
   if letters.size < 2 { fail Problem.too_short(entry) }
   Word { spelling, letters }
 }

@@ -52,6 +52,8 @@ test "entries with the same letters are one word" {
 
 test "only letters get tiles" {
   expect parse_word("St. John’s-wort").letters == "STJOHNSWORT".char_list()
+  expect parse_word("o\u{2bc}clock").letters == "OCLOCK".char_list()
+  expect parse_word("ca\u{3164}t") fails :not_a_letter(_)
   expect parse_word("Soße").letters == "SOSSE".char_list()
   expect parse_word("ёж").letters == "ЁЖ".char_list()
 }
