@@ -6,6 +6,11 @@
   CATFISH, although the sheet says how many words to look for.
 - **Whose pieces does a grade limit?** Those of the row's own words. Letters that happen to spell
   part of another listed word are a decoy, and are allowed.
+- **When does a heading give an answer away?** The safe reading is used: a word isn't woven if its
+  letters are side by side in the name of any group that the run draws on. That keeps TEA from
+  "Afternoon tea", but also SEAL from "Sea life", and TABLE from a sheet that may have "Vegetables".
+  Such a word still counts as a second answer. Wording that's on every sheet, such as "Two Words in
+  One Line", tells the reader nothing, so TWO and LINE can be answers.
 - **What are the grades?** The spec names none. README.md has the four that were chosen.
 
 ## Rules that always hold

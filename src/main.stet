@@ -59,7 +59,8 @@ fn shortage(set: PuzzleSet) -> Text {
   }
 
   "found {found}. Each {set.grade.name} one takes {set.grade.word_count} unused words of similar "
-    + "length from one group, with at most {puzzles.max_tiles} letters in all and no second answer"
+    + "length from one group, with at most {puzzles.max_tiles} letters in all and no second answer. "
+    + "A word that's in a group's name isn't used"
 }
 
 fn make_set(options: Options) -> PuzzleSet {

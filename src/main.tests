@@ -64,12 +64,25 @@ test "a group that wasn't named can still supply a second answer" with scenarios
   })
 }
 
+test "a word that's in a heading isn't woven, but still counts as a second answer" with scenarios {
+  with_list("Afternoon tea: tea, scone\nKitchen: teapot, kettle\nGarden: pot", () => {
+    expect run_command("list").exit_code == 1  // SCONE has no partner, and TEAPOT is TEA + POT.
+  })
+}
+
+test "a group that isn't woven has no heading to give a word away" with scenarios {
+  with_list("Afternoon tea: scone\nDrinks: tea, milk", () => {
+    expect run_command("list --group Drinks").stdout.contains("TEA")
+  })
+}
+
 test "a count that was asked for is met, or nothing is made" with scenarios {
   with_list(short_list, () => {
     expect run_command("list -n 3") == refusal(
       1,
       "found only 2 puzzles. Each medium one takes 2 unused words of similar length from one "
-        + "group, with at most 30 letters in all and no second answer",
+        + "group, with at most 30 letters in all and no second answer. "
+        + "A word that's in a group's name isn't used",
     )
     expect run_command("list -n 0").exit_code == 2
     expect run_command("list -n 9").exit_code == 2

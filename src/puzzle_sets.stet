@@ -1,6 +1,7 @@
 // Chooses which words go together, to make the puzzles for one sheet.
 import random
 import ./grades { Grade }
+import ./headings { gives_away, is_secret }
 import ./puzzles { Puzzle, letters_of }
 import ./separation { is_only_answer }
 import ./tiles { row_of }
@@ -111,12 +112,30 @@ pub fn make(list: WordList, request: Request) -> PuzzleSet {
     any group in request.groups { is_from(puzzle, group) }
   }
 
+  // No heading on the page has a word of its own row's answer, or of any other row's.
+  claim every puzzle in result.puzzles {
+    every word in puzzle.words {
+      every other in result.puzzles { not gives_away(other.theme, word.letters) }
+    }
+  }
+
   listed = list.all_words()
+  usable = Request { ..request, groups: headings.without_giveaways(request.groups) }
   var rng = random.new(request.seed), best = List<Puzzle>()
   for _ in 0..attempts {
-    found = attempt(request, listed, edit rng)
+    invariant all_suit(best, usable, listed)
+
+    found = attempt(usable, listed, edit rng)
     if found.size > best.size { best = found }
     if best.size == request.count { break }
+  }
+
+  prove every puzzle in best {
+    every word in puzzle.words { is_secret(word.letters, request.groups) }
+  }
+
+  prove every puzzle in best {
+    any group in request.groups { is_from(puzzle, group) }
   }
 
   PuzzleSet { grade: request.grade, seed: request.seed, puzzles: best }

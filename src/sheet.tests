@@ -13,6 +13,15 @@ test "each puzzle gets its row of tiles, all alike, and a line for each word" {
   }
 }
 
+test "no answer is on the sheet, in capitals or not" {
+  set = set_of("Afternoon tea: tea, scone, cake, jam\nJam flavors: plum, damson", :easy)
+  picture = svg(set).upper_ascii()
+  expect set.puzzles.size == 2
+  for puzzle in set.puzzles {
+    expect not puzzle.words.any(word => picture.contains(word.spelling))
+  }
+}
+
 test "the longest row stays between the margins" {
   drawn = drawn_letters(svg(set_of("Films: The Sound of Music, Brief Encounters", :easy)))[0]
   expect drawn.size == 30 and drawn.all(each => 30 <= each.x <= page.line_width - 30)

@@ -48,11 +48,13 @@ fn has_no_tile(character: Char) -> Bool {
 }
 
 // Unicode counts a few invisible fillers as letters, and they'd get a blank tile.
-fn is_visible_letter(character: Char) -> Bool {
+pub fn is_visible_letter(character: Char) -> Bool {
   unicode.is_letter(character) and not unicode.is_default_ignorable(character)
 }
 
-fn spelling_of(entry: Str) -> Text { unicode.nfc(unicode.upper(unicode.words(entry).join(" "))) }
+pub fn spelling_of(entry: Str) -> Text {
+  unicode.nfc(unicode.upper(unicode.words(entry).join(" ")))
+}
 
 pub fn parse_word(entry: Str) -> Word {
   claim if succeeds { result.spelling == spelling_of(entry) }

@@ -1,0 +1,49 @@
+// The sheet prints each row's group above it, so a word that's in a group's name would be given
+// away.
+import ./word_list { Group, Letters }
+
+// A name as it would be on tiles, so that its capitals, spaces and punctuation can't hide a word.
+fn name_letters(name: Str) -> Letters {
+  word_list.spelling_of(name).char_list().filter(word_list.is_visible_letter)
+}
+
+spec fn has_run(letters: [Char], word: [Char]) -> Bool {
+  any end in word.size..=letters.size { letters[end - word.size..end] == word }
+}
+
+// The word is somewhere in the name, even as part of a longer one, as CAT is in "Big cats".
+pub spec fn gives_away(name: Str, word: [Char]) -> Bool { has_run(name_letters(name), word) }
+
+fn contains(letters: [Char], word: [Char]) -> Bool {
+  claim result == has_run(letters, word)
+
+  for end in word.size..=letters.size {
+    if letters[end - word.size..end] == word { return true }
+  }
+
+  false
+}
+
+pub spec fn is_secret(word: [Char], groups: [Group]) -> Bool {
+  every group in groups { not gives_away(group.name, word) }
+}
+
+// The same groups, with just the words that none of their names gives away.
+pub fn without_giveaways(groups: [Group]) -> List<Group> {
+  claim result.size == groups.size
+  claim every at, group in result {
+    group.name == groups[at].name
+      and (every word in group.words {
+        groups[at].words.has(word) and is_secret(word.letters, groups)
+      })
+      and every word in groups[at].words {
+        if is_secret(word.letters, groups) { group.words.has(word) }
+      }
+  }
+
+  names = groups.map(group => name_letters(group.name))
+  groups.map(group => Group {
+    name: group.name,
+    words: group.words.filter(word => not names.any(name => contains(name, word.letters))),
+  })
+}

@@ -1,0 +1,24 @@
+import ./typed_lists { Entry }
+
+fn words_kept(text: Str) -> Text {
+  without_giveaways(word_list.parse(text).groups)
+    .flat_map(group => group.words.map(word => word.spelling))
+    .join("+")
+}
+
+test words_kept {
+  "Afternoon tea: tea, scone"                   => "SCONE"
+  "Teatime: tea, scone"                         => "SCONE"
+  "Big cats: cat, lion"                         => "LION"
+  "Shellfish: fish, crab"                       => "CRAB"
+  "Ice-creams: ice cream, sorbet"               => "SORBET"
+  "Rock/pop: rock pop, jazz"                    => "JAZZ"
+  "Cafe\u{301} food: caf\u{e9}, soup"           => "SOUP"
+  "Fish: cod, hake\nSupper: fish, chips"        => "COD+HAKE+CHIPS"
+  "Tea: teapot, eat\nPots: teak, top\n1920: up" => "TEAPOT+EAT+TEAK+TOP+UP"
+}
+
+test "a name gives away an entry that's typed inside it" (entry: Entry) {
+  name = "{each("", "My ", "x")}{entry.typed()}{each("", "s", " (2)")}"
+  expect words_kept("{name}: {entry.spelling()}, jam") == "JAM"
+}
