@@ -29,9 +29,24 @@ pub spec fn is_fair(puzzle: Puzzle, grade: Grade, listed: [Letters]) -> Bool {
     and is_only_answer(row_of(puzzle.tiles), letters_of(puzzle.words), listed)
 }
 
+pub spec fn share_no_word(one: Puzzle, other: Puzzle) -> Bool {
+  every word in one.words {
+    every rival in other.words { word.letters != rival.letters }
+  }
+}
+
+pub spec fn has_no_word_twice(found: [Puzzle]) -> Bool {
+  every later in 0..found.size {
+    every earlier in 0..later { share_no_word(found[earlier], found[later]) }
+  }
+}
+
 // Every way to choose `count` of the items.
 fn combinations(items: [Int], count: Size) -> List<List<Int>> {
   claim every chosen in result { chosen.size == count }
+  claim every chosen in result {
+    every item in chosen { items.has(item) }
+  }
 
   if count == 0 { return [[]] }
   var found = List<List<Int>>()
@@ -51,8 +66,15 @@ fn next_puzzle(
   edit rng: random.Rng,
 ) -> Puzzle? {
   claim if result is some(puzzle) { is_from(puzzle, group) and is_fair(puzzle, grade, listed) }
+  claim if result is some(puzzle) {
+    every word in puzzle.words {
+      any at in old unused { group.words.get(at) == word }
+    }
+  }
 
   loop {
+    invariant every at in unused { (old unused).has(at) }
+
     lead = try unused.pop()
     for partners in combinations(unused.last_items(partners_to_try), grade.word_count - 1) {
       words = ([lead] + partners).map(at => group.words[at])
@@ -76,9 +98,17 @@ spec fn all_suit(found: [Puzzle], request: Request, listed: [Letters]) -> Bool {
 
 data Turn { group: Int, unused: List<Int> }
 
+fn add_words(edit woven: Set<Letters>, puzzle: Puzzle) {
+  claim every letters in old woven { woven.has(letters) }
+  claim every word in puzzle.words { woven.has(word.letters) }
+
+  for word in puzzle.words { woven.add(word.letters) }
+}
+
 // The groups take turns, and each drops out once it has no more puzzles to give.
 fn attempt(request: Request, listed: [Letters], edit rng: random.Rng) -> List<Puzzle> {
   claim all_suit(result, request, listed) and result.size <= request.count
+  claim has_no_word_twice(result)
 
   var turns = Deque<Turn>()
   for group in shuffled_positions(request.groups.size, edit rng) {
@@ -90,11 +120,16 @@ fn attempt(request: Request, listed: [Letters], edit rng: random.Rng) -> List<Pu
 
   var found = List<Puzzle>(), woven = Set<Letters>()
   while found.size < request.count {
+    invariant every puzzle in found {
+      every word in puzzle.words { woven.has(word.letters) }
+    }
+
     var turn = turns.pop_front() else break
     group = request.groups[turn.group]
     turn.unused.retain(at => not woven.has(group.words[at].letters))
     puzzle = next_puzzle(group, edit turn.unused, request.grade, listed, edit rng) else continue
-    for word in puzzle.words { woven.add(word.letters) }
+    prove every word in puzzle.words { not woven.has(word.letters) }
+    add_words(edit woven, puzzle)
     found.push(puzzle)
     turns.push_back(turn)
   }
@@ -111,6 +146,8 @@ pub fn make(list: WordList, request: Request) -> PuzzleSet {
   claim every puzzle in result.puzzles {
     any group in request.groups { is_from(puzzle, group) }
   }
+
+  claim has_no_word_twice(result.puzzles)
 
   // No heading on the page has a word of its own row's answer, or of any other row's.
   claim every puzzle in result.puzzles {
