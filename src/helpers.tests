@@ -1,4 +1,5 @@
 // What the tests share: short ways to write words and rows, and slow, obvious models of the rules.
+import ./drawings { read_drawing }
 import ./grades { Grade }
 import ./puzzle_sets { PuzzleSet, Request }
 import ./tiles { Tile }
@@ -73,28 +74,14 @@ pub fn set_of(text: Str, grade: Grade) -> PuzzleSet {
 
 pub data DrawnLetter { letter: Char, x: Int, y: Int, color: Text }
 
-fn attribute(tag: Str, name: Str) -> Text {
-  rest = tag.cut_text(" {name}=\"").1 else panic("the tag lacks an attribute")
-  rest.cut('"').0
-}
-
-fn coordinate(tag: Str, name: Str) -> Int {
-  attribute(tag, name).to_int() else panic("it isn't a number")
-}
-
 // The single letters in each slot of a page, from left to right.
 pub fn drawn_letters(svg: Str) -> List<List<DrawnLetter>> {
-  svg.split_text("<g ").list()[1..].map(slot => {
+  read_drawing(svg).slots.map(shapes => {
     var found = List<DrawnLetter>()
-    for element in slot.split_text("<text").list()[1..] {
-      (tag, some(rest)) = element.cut('>') else panic("the tag isn't closed")
-      [letter] = rest.cut('<').0.char_list() else continue
-      found.push(DrawnLetter {
-        letter,
-        x: coordinate(tag, "x"),
-        y: coordinate(tag, "y"),
-        color: attribute(tag, "fill"),
-      })
+    for shape in shapes {
+      [letter] = shape.text.char_list() else continue
+      (x, y) = (shape.area.center_x(), shape.area.bottom)
+      found.push(DrawnLetter { letter, x, y, color: shape.fill })
     }
 
     found.sorted_by(drawn => drawn.x)

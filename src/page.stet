@@ -23,9 +23,30 @@ pub fn slot_height(puzzle_count: Size) -> Int {
   (page_height - margin - slots_top) / max(puzzle_count, 5)
 }
 
+fn slot_top(index: Size, puzzle_count: Size) -> Int {
+  require index < puzzle_count
+
+  // The whole slot is below the heading, and at least 14 mm above the foot of an A4 page.
+  claim slots_top <= result and result + slot_height(puzzle_count) <= 2970 - 140
+
+  slots_top + index * slot_height(puzzle_count)
+}
+
+pub proof fn slots_are_apart(earlier: Size, later: Size, puzzle_count: Size) {
+  require earlier < later < puzzle_count
+  claim slot_top(earlier, puzzle_count) + slot_height(puzzle_count) <= slot_top(later, puzzle_count)
+}
+
 // The distance from one tile to the next. A long row gets narrower tiles, so that it stays on a
 // line.
-pub fn column_width(tile_count: Size) -> Int { min(widest_column, line_width / tile_count) }
+pub fn column_width(tile_count: Size) -> Int {
+  // The row ends at least 14 mm from the edge of an A4 page, and a full one's columns are 6 mm
+  // wide.
+  claim margin + tile_count * result <= 2100 - 140
+  claim if tile_count <= 30 { result >= 60 }
+
+  min(widest_column, line_width / tile_count)
+}
 
 // The font size at which the text fits on a line, if a bold capital is 3/4 as wide as that.
 pub fn caption_size(text: Str) -> Int {
@@ -58,7 +79,7 @@ pub fn tile(character: Char, column: Int, top: Int, width: Int, height: Int, pai
 pub fn svg(title: Str, advice: Str, label: Str, slots: [Html]) -> Text {
   var placed = List<Html>()
   for index, slot in slots {
-    top = slots_top + index * slot_height(slots.size)
+    top = slot_top(index, slots.size)
     placed.push("<g transform=\"translate({margin} {top})\">\n{slot}</g>\n")
   }
 

@@ -24,7 +24,7 @@ test "no answer is on the sheet, in capitals or not" {
 
 test "the longest row stays between the margins" {
   drawn = drawn_letters(svg(set_of("Films: The Sound of Music, Brief Encounters", :easy)))[0]
-  expect drawn.size == 30 and drawn.all(each => 30 <= each.x <= page.line_width - 30)
+  expect drawn.size == 30 and drawn.all(each => 140 + 30 <= each.x <= 1960 - 30)
 }
 
 test "a group's name can't break the picture" {
