@@ -26,7 +26,7 @@ pub type Puzzle {
   claim is_weave(@tiles, letters_of(@words))
   // The row shows no longer piece of a word than its grade allows, and never a whole word.
   claim every word in letters_of(@words) { hides(row_of(@tiles), word, @grade.longest_piece) }
-  claim all_differ(letters_of(@words))
+  claim all_differ(letters_of(@words)) and @words.size == @grade.word_count
   claim @tiles.size <= max_tiles
 
 pub fn Puzzle.row(self) -> Letters {
@@ -68,6 +68,7 @@ pub fn make(
   listed: [Letters],
   edit rng: random.Rng,
 ) -> Puzzle? {
+  proved require words.size == grade.word_count
   claim if result is some(puzzle) {
     puzzle.theme == theme and puzzle.words == words and puzzle.grade == grade
   }

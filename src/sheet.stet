@@ -1,10 +1,16 @@
 // The page that's handed out: a row of tiles for each puzzle, and lines to write its words on.
 import markup
+import ./grades { Grade }
 import ./page { Paint }
 import ./puzzle_sets { PuzzleSet }
+import ./tiles { row_of }
+import ./word_list { Letters }
 
 const tile_height = 116
 const tile_paint = Paint { fill: "#fff8e7", edge: "#8a7a58" }
+
+// All that the sheet may show of a puzzle.
+data Question { theme: Text, row: Letters }
 
 fn writing_lines(count: Size, y: Int) -> List<Html> {
   gap = 70
@@ -21,12 +27,11 @@ fn writing_lines(count: Size, y: Int) -> List<Html> {
   lines
 }
 
-// This isn't given the words or the tracks, so the picture can't give them away.
 fn slot(caption: Str, row: [Char], word_count: Size, height: Int) -> Html {
   width = page.column_width(row.size)
-  var tiles = List<Html>()
+  var drawn = List<Html>()
   for column, letter in row {
-    tiles.push(page.tile(letter, column, page.caption_height, width, tile_height, tile_paint))
+    drawn.push(page.tile(letter, column, page.caption_height, width, tile_height, tile_paint))
   }
 
   row_bottom = page.caption_height + tile_height
@@ -34,18 +39,35 @@ fn slot(caption: Str, row: [Char], word_count: Size, height: Int) -> Html {
   """
     <text y="40" font-size="{page.caption_size(caption)}" font-weight="bold"
       fill="{page.ink}">{caption}</text>
-    {tiles}{lines}
+    {drawn}{lines}
     """
 }
 
-pub fn svg(set: PuzzleSet) -> Text {
-  height = page.slot_height(set.puzzles.size)
+fn draw(grade: Grade, label: Str, questions: [Question]) -> Text {
+  height = page.slot_height(questions.size)
   var slots = List<Html>()
-  for index, puzzle in set.puzzles {
-    slots.push(slot("{index + 1}. {puzzle.theme}", puzzle.row(), puzzle.words.size, height))
+  for index, question in questions {
+    slots.push(slot("{index + 1}. {question.theme}", question.row, grade.word_count, height))
   }
 
-  advice = "{set.grade.count_in_words()} words are mingled in each row. "
+  advice = "{grade.count_in_words()} words are mingled in each row. "
     + "Read each from left to right, and use every letter once."
-  page.svg(set.grade.title(), advice, set.label(), slots)
+  page.svg(grade.title(), advice, label, slots)
+}
+
+pub fn svg(set: PuzzleSet) -> Text {
+  questions = set.puzzles.map(puzzle => Question { theme: puzzle.theme, row: puzzle.row() })
+  draw(set.grade, set.label(), questions)
+}
+
+// Sets with the same headings and rows get the very same sheet, whatever their words and tracks
+// are.
+pub proof fn shows_no_answer(one: PuzzleSet, other: PuzzleSet) {
+  require one.grade == other.grade, one.seed == other.seed, one.puzzles.size == other.puzzles.size
+  require every at, puzzle in one.puzzles {
+    puzzle.theme == other.puzzles[at].theme
+      and row_of(puzzle.tiles) == row_of(other.puzzles[at].tiles)
+  }
+
+  claim svg(one) == svg(other)
 }

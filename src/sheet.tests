@@ -1,4 +1,7 @@
+import ./drawings { read_drawing }
 import ./helpers { drawn_letters, set_of }
+
+const themes: Str = embed "../examples/themes.txt"
 
 test "each puzzle gets its row of tiles, all alike, and a line for each word" {
   set = set_of("Animals: tiger, mouse, panda\nFoods: bread, honey, apple", :hard)
@@ -10,6 +13,25 @@ test "each puzzle gets its row of tiles, all alike, and a line for each word" {
     expect Set.of(drawn.map(each => (each.y, each.color))).size == 1
     expect picture.contains(">{index + 1}. {set.puzzles[index].theme}<")
     expect not set.puzzles[index].words.any(word => picture.contains(word.spelling))
+  }
+}
+
+test "the sheet says how many words to find, and has room below the tiles to write them" {
+  (grade, count, in_words) = each(
+    (Grade.easy, 2, "Two"),
+    (Grade.medium, 2, "Two"),
+    (Grade.hard, 3, "Three"),
+    (Grade.expert, 3, "Three"),
+  )
+  drawing = read_drawing(svg(set_of(themes, grade)))
+  expect drawing.frame[0].text == "{in_words} Words in One Line"
+  expect drawing.frame[1].text.starts_with("{in_words} words are mingled")
+  expect drawing.slots.size == 8
+  for shapes in drawing.slots {
+    tile = shapes[1].area
+    lines = shapes.filter(shape => shape.kind == :line).map(line => line.area)
+    expect lines.size == count and lines.all(line => line.top >= tile.bottom + 80)
+    for at in 1..count { expect lines[at - 1].right < lines[at].left }
   }
 }
 
