@@ -32,4 +32,5 @@
 - No word is woven twice on a sheet, even if it's in two groups.
 - If the ten weaves that best suit the grade all have a second answer, other words are tried.
 - Two outputs, or an output and the list, can't be the same file. Any other file is replaced.
-- The sheet is saved before the key, so a run that exits with 3 may have saved only the sheet.
+- The sheet is saved before the key, so a run that exits with 3 may have saved only the sheet. So
+  has one that exits with 2 because a link turned out to lead from one of them to the other.

@@ -90,10 +90,8 @@ fn check_separate(one: cli.File?, other: cli.File?) {
   }
 }
 
-fn write_out(set: PuzzleSet, options: Options) {
-  if options.sheet is some(file) { io.save_or_print(file.path(), add => add(sheet.svg(set))) }
-  if options.key is some(file) { io.save_or_print(file.path(), add => add(key.svg(set))) }
-  io.write_stdout(listing.text(set))
+fn save(file: cli.File, picture: Str) {
+  io.save_or_print(file.path(), add => add(picture)) catch e { fail Failure.lost_output("{e}") }
 }
 
 fn run(options: Options) {
@@ -102,7 +100,12 @@ fn run(options: Options) {
   check_separate(options.sheet, options.key)
 
   set = make_set(options)
-  write_out(set, options) catch e { fail Failure.lost_output("{e}") }
+  if options.sheet is some(file) { save(file, sheet.svg(set)) }
+
+  // A link to a new file, or a name on a disk that ignores capitals, only clashes once it exists.
+  check_separate(options.sheet, options.key)
+  if options.key is some(file) { save(file, key.svg(set)) }
+  io.write_stdout(listing.text(set)) catch e { fail Failure.lost_output("{e}") }
 }
 
 fn report_error(exit_code: u8, message: Str) -> u8 {

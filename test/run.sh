@@ -29,6 +29,16 @@ ln -s list link.svg
 expect_exit 2 "$PROGRAM" list --key link.svg
 expect_text list 'Animals: tiger'
 
+# The two names only turn out to be one file once the sheet has been saved.
+ln -s later.svg early.svg
+expect_exit 2 "$PROGRAM" list --sheet early.svg --key later.svg
+expect_text err 'have to be separate files'
+expect_text later.svg 'words are mingled'
+
+ln list same.svg
+expect_exit 2 "$PROGRAM" list --sheet same.svg
+expect_text list 'Animals: tiger'
+
 expect_exit 1 "$PROGRAM" list --count 2
 expect_text err 'found only 1 puzzle.'
 
