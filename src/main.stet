@@ -34,6 +34,23 @@ Options is cli.Cli {
 
 type Failure = bad_input(Text) | too_few(Text) | lost_output(Text)
 
+// A run makes one set, from the whole of the list in the leader's file, and all three outputs show
+// it.
+claim before puzzle_sets.make(_, _) { not puzzle_sets.make called }
+
+claim before word_list.parse(text) {
+  last io.read_text(_, _) returned contents and contents == text
+}
+
+claim before puzzle_sets.make(list, _) { word_list.parse returned list }
+claim before sheet.svg(set) { puzzle_sets.make returned set }
+claim before key.svg(set) { puzzle_sets.make returned set }
+claim before listing.text(set) { puzzle_sets.make returned set }
+
+// The only way that a file is changed is by `save`, and only `run` calls that.
+claim never uses files except [files.read, save]
+claim never uses save except [run]
+
 fn read_list(file: cli.File) -> WordList {
   text = io.read_text(file.path()) catch e { fail Failure.bad_input("{e}") }
   word_list.parse(text) catch e { fail Failure.bad_input("{file.text()}, {e.message()}") }
@@ -77,6 +94,10 @@ fn make_set(options: Options) -> PuzzleSet {
 }
 
 fn check_separate(one: cli.File?, other: cli.File?) {
+  claim if succeeds and one is some(first) and other is some(second) {
+    io.is_same_file(first.path(), second.path()) returned false
+  }
+
   (some(first), some(second)) = (one, other) else return
 
   // `is_within` also catches two names for a file that doesn't exist yet.
@@ -95,6 +116,11 @@ fn save(file: cli.File, picture: Str) {
 }
 
 fn run(options: Options) {
+  // Nothing is saved until it's been found not to be the list.
+  claim before save(file, _) {
+    any check_separate(one, other) returned _ { one == options.list and other == file }
+  }
+
   check_separate(options.list, options.sheet)
   check_separate(options.list, options.key)
   check_separate(options.sheet, options.key)

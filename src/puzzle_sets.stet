@@ -139,6 +139,7 @@ fn attempt(request: Request, listed: [Letters], edit rng: random.Rng) -> List<Pu
 
 // The set has fewer puzzles than were asked for, or none, if that's all that could be found.
 pub fn make(list: WordList, request: Request) -> PuzzleSet {
+  proved require every group in request.groups { list.groups.has(group) }
   claim result.grade == request.grade and result.puzzles.size <= request.count
 
   // Each row has one answer in the whole list, including the groups that weren't asked for.
