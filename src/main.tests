@@ -1,8 +1,10 @@
 // These tests run the real main on a simulated machine.
 import server/scenarios { CommandResult, run_command }
+import ./drawings { read_drawing }
 import ./helpers { drawn_letters }
 import ./page
 
+const themes: Str = embed "../examples/themes.txt"
 const short_list = "Animals: tiger, mouse\nFoods: ice cream, custard\n"
 
 fn with_list(text: Str, scene: fn()) {
@@ -120,6 +122,44 @@ test "the key has the same rows as its sheet, even with no seed" with scenarios 
   with_list(short_list, () => {
     expect run_command("list --sheet sheet.svg --key key.svg").exit_code == 0
     expect rows_in("sheet.svg").size == 2 and rows_in("key.svg") == rows_in("sheet.svg")
+  })
+}
+
+// What each slot of a saved page says, apart from its single letters.
+fn captions_in(file: Str) -> List<Text> {
+  picture = scenarios.read_file(file) else panic("the page wasn't saved")
+  read_drawing(picture).slots.map(shapes => {
+    shapes.map(shape => shape.text).filter(text => text.char_count() > 1).join(" ")
+  })
+}
+
+test "the printout, the sheet and the key agree, and only the sheet has no answers" with scenarios {
+  grade = each(Grade.all)
+  with_list(themes, () => {
+    printed =
+      run_command("list --grade {grade.name} --sheet sheet.svg --key key.svg").stdout.lines()
+    expect printed.size == 22 and printed[0].contains("({grade.name}, seed ")
+    headings = List.filled_by(6, at => "{printed[2 + 2 * at]}")
+    rows = List.filled_by(6, at => printed[3 + 2 * at].replace(" ", "").char_list())
+    answers = printed[16..].map(line => "{line[3..].cut_text(" (hiding").0}")
+
+    expect rows_in("sheet.svg") == rows and rows_in("key.svg") == rows
+    expect captions_in("sheet.svg") == headings
+    expect captions_in("key.svg") == List.filled_by(6, at => "{headings[at]}: {answers[at]}")
+
+    label = printed[0].cut('(').1?.trim_suffix(")") else panic("there's no label")
+    expect ["sheet.svg", "key.svg"].all(
+      file => scenarios.read_file(file)?.contains(">{label}<") == true
+    )
+  })
+}
+
+test "a run that's refused leaves earlier pages as they were" with scenarios {
+  with_list(short_list, () => {
+    scenarios.write_file("old.svg", "earlier")
+    (options, exit_code) = each(("-n 3", 1), ("--group Birds", 2), ("--key list", 2))
+    expect run_command("list --sheet old.svg {options}").exit_code == exit_code
+    expect scenarios.read_file("old.svg") == "earlier"
   })
 }
 
