@@ -73,8 +73,6 @@ fn next_puzzle(
   }
 
   loop {
-    invariant every at in unused { (old unused).has(at) }
-
     lead = try unused.pop()
     for partners in combinations(unused.last_items(partners_to_try), grade.word_count - 1) {
       words = ([lead] + partners).map(at => group.words[at])

@@ -92,6 +92,8 @@ proof fn lift_track(tiles: [Tile], track: Int) {
     prove row_of(tiles) == row_of(before) + [last.letter]
     if last.track == track {
       prove word_on(tiles, track) == word_on(before, track) + [last.letter]
+
+      // The last letter goes with the word, so what's left is the same.
       prove without_track(tiles, track) == without_track(before, track)
     } else {
       prove row_of(without_track(tiles, track))
@@ -124,6 +126,8 @@ proof fn first_word_leads_on(tiles: [Tile], listed: [Letters]) {
   lift_track(tiles[1..], track)
   prove word_on(tiles, track) == [tiles[0].letter] + word_on(tiles[1..], track)
   prove rest == without_track(tiles[1..], track)
+
+  // Crossing out the rest of the first word leaves just the other tracks.
   prove leaves(row_of(tiles)[1..], word_on(tiles, track)[1..], row_of(rest))
   prove every tile in rest { word_on(rest, tile.track) == word_on(tiles, tile.track) } by {
     other_track_stays(tiles, track, tile.track)
