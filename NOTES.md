@@ -5,7 +5,7 @@
   any groups, even the same word twice. So if the list has CAT, FISH and CATFISH, no puzzle has
   CATFISH, although the sheet says how many words to look for.
 - **Whose pieces does a grade limit?** Those of the row's own words. Letters that happen to spell
-  part of another listed word are a decoy, and are allowed.
+  another listed word, or part of one, are a decoy, and are allowed even if it's another row's.
 - **When does a heading give an answer away?** The safe reading is used: a word isn't woven if its
   letters are side by side in the name of any group that the run draws on. That keeps TEA from
   "Afternoon tea", but also SEAL from "Sea life", and TABLE from a sheet that may have "Vegetables".

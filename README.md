@@ -34,6 +34,8 @@ or exactly `--count` (1 to 8). `--group` can be repeated, and without it every g
       mouse
 
 Save it as UTF-8. Spaces, hyphens, periods and apostrophes get no tile, and a row holds 30 tiles.
+A word that's in a group's name, as "tea" is in "Afternoon tea", isn't woven, since the heading would
+give it away.
 
 ## Grades
 
@@ -53,7 +55,17 @@ if the output couldn't be written.
 
 ## What's proved, and what's tested
 
-Proved of every puzzle that's made, given the list as it was read:
+The proofs are about runs that finish. They don't rule out a crash, or a very long search.
+
+**Proved of your list:**
+- Once the text has been split into entries, none of them is lost: each one's letters are in the
+  list that's searched for a second answer, whichever groups are woven.
+- A word's letters are exactly those of its spelling, less spaces, hyphens, periods and apostrophes.
+
+Splitting the text into lines and entries, putting them in capitals, and filing each under the right
+group are only tested. Those tests use drawn lists and long ones, and don't rely on the parser.
+
+**Proved of every puzzle:**
 - Every letter is used once, and each word keeps its own order.
 - However the row is separated into words of the whole list, they're the answer's words, once each.
   Each row is searched for a second answer as it's made, and that search is proved to miss none.
@@ -61,12 +73,28 @@ Proved of every puzzle that's made, given the list as it was read:
   even by borrowing letters from another word.
 - Its words are all different, as many as the grade says, and from the group that it's labeled with.
 
-Only tested:
-- Reading the list and the options, the numbers in the table of grades, and the scores.
-- That the text, the sheet and the key show those puzzles faithfully, and the sheet has no answers.
-- That no word is woven twice on a page.
-- That puzzles are found. The choice of words isn't exhaustive, so with a very short list, another
-  seed may find more.
+The numbers in the table of grades, the scores and the options are only tested. So is that puzzles
+are found at all. The choice of words isn't exhaustive, so with a very short list, another seed may
+find more.
 
-Each run checks that the list, the sheet and the key are separate files. Nothing checks whether a
-row happens to spell something rude, so glance over a sheet before you hand it out.
+**Proved of every page:**
+- No word is woven twice on it.
+- No heading has the letters of any row's word side by side. Reducing a heading to its letters is
+  only tested.
+- The sheet depends only on the grade, the seed, the headings and the rows, and not on the words or
+  on which tile belongs to which.
+- A run makes one set of puzzles, and the sheet, the key and the printed text are all made from it.
+- The spaces that are set aside for the rows are on the paper and don't overlap, and a row's columns
+  fit between the margins.
+
+What's drawn or printed is only tested, by reading it back: that it shows the right rows and answers,
+that each page goes to its own file, and that a tile in the key has its track's color. For every
+number of rows, words and tiles, a test checks that each shape is on the paper and clear of the other
+rows. Widths of text are estimates, so a very long caption that's mostly M and W could overrun.
+
+**Checked on each run:** the list, the sheet and the key are separate files. It's proved that no file
+is saved before it's been compared with the list, but another program could still move a file after
+that.
+
+Nothing checks whether a row happens to spell something rude, so glance over a sheet before you hand
+it out.

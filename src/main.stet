@@ -34,8 +34,7 @@ Options is cli.Cli {
 
 type Failure = bad_input(Text) | too_few(Text) | lost_output(Text)
 
-// A run makes one set, from the whole of the list in the leader's file, and all three outputs show
-// it.
+// A run makes one set, from all of the text that it read, and that set goes to all three outputs.
 claim before puzzle_sets.make(_, _) { not puzzle_sets.make called }
 
 claim before word_list.parse(text) {
