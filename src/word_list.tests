@@ -41,6 +41,14 @@ test "any kind of line break ends an entry or a comment, and counts as one line"
   expect parse("Foods:{end}{end}7up") fails BadLine { number: 3, .. }
 }
 
+test "a number sign in a name or an entry doesn't begin a comment" {
+  expect summary("Animals: tiger\nRoom #2:\n  table, chair") == "Animals=TIGER Room #2=TABLE+CHAIR"
+  expect parse("Songs: Revolution #9, Help") fails BadLine {
+    number: 1,
+    problem: :not_a_letter("Revolution #9"),
+  }
+}
+
 test "a group that's named again is continued" {
   expect summary("Foods: pie\nPets: cat\nFOODS: jam\nbun") == "Foods=PIE+JAM+BUN Pets=CAT"
 }
