@@ -49,6 +49,30 @@ test "a number sign in a name or an entry doesn't begin a comment" {
   }
 }
 
+// All of Latin-1, and Unicode's other spaces, dashes, quotes and invisible joiners.
+fn common_characters() -> List<Char> {
+  List
+    .filled_by(0x3001, code => Char.of(u32(code)) else panic("it's below the surrogates"))
+    .filter(each => Int(each) <= 0xff or each.is_space() or 0x2000 <= Int(each) <= 0x206f)
+}
+
+// The position of the group that has the word, if any does.
+fn WordList.group_of(self, spelling: Str) -> Int? {
+  @groups.find_where(group => group.words.any(word => word.spelling == spelling))
+}
+
+test "a sign that's part of a name or an entry never loses or misfiles the words after it" {
+  (before, after) = each(("Week ", "2"), ("Week", "2"), ("", "1 hits"), ("Key of F", ""))
+  is_name = each(true, false)
+  sign = each(common_characters())
+  text = "First: cat\n{before}{sign}{after}{if is_name { ":" } else { "," }} dog\nhen"
+  list = parse(text) catch _ { return }  // A refusal names the line, so that she can put it right.
+
+  // Words belong to the latest name that has a colon.
+  group = Int(is_name or sign == ':')
+  expect list.group_of("DOG") == group and list.group_of("HEN") == group
+}
+
 test "a group that's named again is continued" {
   expect summary("Foods: pie\nPets: cat\nFOODS: jam\nbun") == "Foods=PIE+JAM+BUN Pets=CAT"
 }
