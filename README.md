@@ -35,7 +35,8 @@ or exactly `--count` (1 to 8). `--group` can be repeated, and without it every g
 
 Save it as UTF-8. Spaces, hyphens, periods and apostrophes get no tile, and a row holds 30 tiles.
 A word that's in a group's name, as "tea" is in "Afternoon tea", isn't woven, since the heading would
-give it away.
+give it away. A `#` begins a comment, unless it's straight before a digit or after a letter, as in
+"Room #2" or "F#".
 
 ## Grades
 

@@ -75,8 +75,22 @@ fn parse_name(heading: Str) -> Text {
 // A line of the file, without its comment.
 data Line { heading: Text?, entries: List<Text> }
 
+// The # of "Room #2" or "F#" is part of the text, and any other begins a comment.
+fn without_comment(line: Str) -> Str {
+  var follows_letter = false
+  for (at, character) in unicode.char_indices(line) {
+    if character == '#' and not follows_letter and line.get(at + 1) is not some('0'..='9') {
+      return line[..at]
+    }
+
+    follows_letter = unicode.is_letter(character)
+  }
+
+  line
+}
+
 fn split_line(line: Str) -> Line {
-  (content, _) = line.cut('#')
+  content = without_comment(line)
   (before_colon, after_colon) = content.cut(':')
   parts = (after_colon else before_colon).split(',').map(part => "{unicode.trim(part)}")
   Line {

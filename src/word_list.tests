@@ -49,6 +49,11 @@ test "a number sign in a name or an entry doesn't begin a comment" {
   }
 }
 
+test "a comment needs no spaces round it, and may follow a number sign" {
+  expect summary("#Birds: hen\n# 1. Fish: cod\nRoom #2:# Hall #3: mat\nbed,#cot\nrug #or mat")
+    == "Room #2=BED+RUG"
+}
+
 // All of Latin-1, and Unicode's other spaces, dashes, quotes and invisible joiners.
 fn common_characters() -> List<Char> {
   List
