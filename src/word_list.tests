@@ -78,6 +78,10 @@ test "a sign that's part of a name or an entry never loses or misfiles the words
   expect list.group_of("DOG") == group and list.group_of("HEN") == group
 }
 
+test "cells that are pasted from a spreadsheet are separate entries" {
+  expect summary("Foods:\tfish\tice cream\t\t\n\tchips\tpeas") == "Foods=FISH+ICE CREAM+CHIPS+PEAS"
+}
+
 test "a group that's named again is continued" {
   expect summary("Foods: pie\nPets: cat\nFOODS: jam\nbun") == "Foods=PIE+JAM+BUN Pets=CAT"
 }
