@@ -82,6 +82,13 @@ test "cells that are pasted from a spreadsheet are separate entries" {
   expect summary("Foods:\tfish\tice cream\t\t\n\tchips\tpeas") == "Foods=FISH+ICE CREAM+CHIPS+PEAS"
 }
 
+test "only a space, a hyphen, a period or an apostrophe joins two words into one entry" {
+  between = each(common_characters())
+  list = parse("Pets: ox\ncat{between}dog") catch _ { return }
+  expect list.all_words().has("CATDOG".char_list())
+    == (unicode.category(between) == :space_separator or "-.'’".char_list().has(between))
+}
+
 test "a group that's named again is continued" {
   expect summary("Foods: pie\nPets: cat\nFOODS: jam\nbun") == "Foods=PIE+JAM+BUN Pets=CAT"
 }
