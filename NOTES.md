@@ -25,7 +25,7 @@
 ## Other rules
 - Entries with the same letters are one word, and a group keeps the first spelling. An accented
   letter differs from the plain one, and ß becomes SS.
-- Any kind of line break ends a line, even a lone CR. A tab is only a space, and doesn't end an entry.
+- Any kind of line break ends a line, even a lone CR. A tab ends an entry, as a comma does.
 - A group that's named twice, in any mix of capitals, is one group.
 - An entry with a digit, a symbol or fewer than two letters stops the run, with its line number.
 - The groups take turns on a sheet, in a random order. One that runs out leaves its turns to the rest.

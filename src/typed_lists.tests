@@ -49,6 +49,7 @@ pub table Heading | typed: Str       | printed: Str   | group: Int {
 pub table Separator | typed: Str {
   comma             | ","
   loose_commas      | " , ,\t"
+  tab               | "\t"
   new_line          | "\n"
   windows_lines     | ",\r\n\r\n  "
   mac_line          | "\r"

@@ -72,6 +72,9 @@ fn parse_name(heading: Str) -> Text {
   name
 }
 
+// A spreadsheet puts tabs between its cells.
+const entry_ends = ascii_set(",\t")
+
 // A line of the file, without its comment.
 data Line { heading: Text?, entries: List<Text> }
 
@@ -92,7 +95,7 @@ fn without_comment(line: Str) -> Str {
 fn split_line(line: Str) -> Line {
   content = without_comment(line)
   (before_colon, after_colon) = content.cut(':')
-  parts = (after_colon else before_colon).split(',').map(part => "{unicode.trim(part)}")
+  parts = (after_colon else before_colon).split_in(entry_ends).map(part => "{unicode.trim(part)}")
   Line {
     heading: if after_colon is none { none } else { before_colon },
     entries: parts.filter(entry => not entry.is_empty()),
