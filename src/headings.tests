@@ -14,6 +14,8 @@ test words_kept {
   "Ice-creams: ice cream, sorbet"               => "SORBET"
   "Rock/pop: rock pop, jazz"                    => "JAZZ"
   "Cafe\u{301} food: caf\u{e9}, soup"           => "SOUP"
+  "CAFE ET THE: café, thé, lait"                => "LAIT"
+  "Crêpes: crepe, lemon"                        => "LEMON"
   "Fish: cod, hake\nSupper: fish, chips"        => "COD+HAKE+CHIPS"
   "Tea: teapot, eat\nPots: teak, top\n1920: up" => "TEAPOT+EAT+TEAK+TOP+UP"
 }
