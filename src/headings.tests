@@ -24,3 +24,8 @@ test "a name gives away an entry that's typed inside it" (entry: Entry) {
   name = "{each("", "My ", "x")}{entry.typed()}{each("", "s", " (2)")}"
   expect words_kept("{name}: {entry.spelling()}, jam") == "JAM"
 }
+
+test "a name gives away an entry, whichever of them has the accents" (entry: Entry) {
+  name = each(entry.typed(), entry.spelling(), entry.unaccented())
+  expect words_kept("{name}: {each(entry.typed(), entry.unaccented())}, jam") == "JAM"
+}

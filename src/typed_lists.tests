@@ -1,15 +1,16 @@
 // Lists as a leader might type them, with what they mean worked out without the parser.
 import ./word_list { Letters }
 
-pub table TypedLetter | typed: Str | capitals: Str {
-  a                   | "a"        | "A"
-  capital_a           | "A"        | "A"
-  b                   | "b"        | "B"
-  e                   | "e"        | "E"
-  e_acute             | "\u{e9}"   | "É"
-  e_then_acute        | "e\u{301}" | "É"
-  sharp_s             | "ß"        | "SS"
-  zhe                 | "ж"        | "Ж"
+pub table TypedLetter | typed: Str | capitals: Str | unaccented: Str {
+  a | "a" | "A" | "a"
+  capital_a | "A" | "A" | "A"
+  b | "b" | "B" | "b"
+  e | "e" | "E" | "e"
+  e_acute | "\u{e9}" | "É" | "e"
+  e_then_acute | "e\u{301}" | "É" | "e"
+  sharp_s | "ß" | "SS" | "ß"
+  zhe | "ж" | "Ж" | "ж"
+  omega_tonos | "ώ" | "Ώ" | "ω"
 }
 
 // What may come between two letters, and gets no tile.
@@ -27,6 +28,10 @@ pub data Entry { first: TypedLetter, rest: List<(Gap, TypedLetter)> } where 1 <=
 
 pub fn Entry.typed(self) -> Text {
   @first.typed + @rest.map(((gap, letter)) => gap.typed + letter.typed).join("")
+}
+
+pub fn Entry.unaccented(self) -> Text {
+  @first.unaccented + @rest.map(((_, letter)) => letter.unaccented).join("")
 }
 
 pub fn Entry.spelling(self) -> Text {
