@@ -7,10 +7,10 @@
 - **Whose pieces does a grade limit?** Those of the row's own words. Letters that happen to spell
   another listed word, or part of one, are a decoy, and are allowed even if it's another row's.
 - **When does a heading give an answer away?** The safe reading is used: a word isn't woven if its
-  letters are side by side in the name of any group that the run draws on. That keeps TEA from
-  "Afternoon tea", but also SEAL from "Sea life", and TABLE from a sheet that may have "Vegetables".
-  Such a word still counts as a second answer. Wording that's on every sheet, such as "Two Words in
-  One Line", tells the reader nothing, so TWO and LINE can be answers.
+  letters, with or without accents, are side by side in the name of any group that the run draws on.
+  That keeps TEA from "Afternoon tea", but also SEAL from "Sea life", and TABLE from a sheet that
+  may have "Vegetables". Such a word still counts as a second answer. Wording that's on every sheet,
+  such as "Two Words in One Line", tells the reader nothing, so TWO and LINE can be answers.
 - **What are the grades?** The spec names none. README.md has the four that were chosen.
 
 ## Rules that always hold
@@ -23,8 +23,8 @@
 7. My word list is never overwritten.
 
 ## Other rules
-- Entries with the same letters are one word, and a group keeps the first spelling. An accented
-  letter differs from the plain one, and ß becomes SS.
+- Entries with the same letters are one word, and a group keeps the first spelling. On a tile, an
+  accented letter differs from the plain one, and ß becomes SS.
 - Any kind of line break ends a line, even a lone CR. A tab ends an entry, as a comma does.
 - A group that's named twice, in any mix of capitals, is one group.
 - An entry with a digit, a symbol or fewer than two letters stops the run, with its line number.

@@ -80,8 +80,8 @@ find more.
 
 **Proved of every page:**
 - No word is woven twice on it.
-- No heading has the letters of any row's word side by side. Reducing a heading to its letters is
-  only tested.
+- No heading has the letters of any row's word side by side, whatever their accents. Reducing
+  headings and words to plain letters is only tested.
 - The sheet depends only on the grade, the seed, the headings and the rows, and not on the words or
   on which tile belongs to which.
 - A run makes one set of puzzles, and the sheet, the key and the printed text are all made from it.

@@ -1,10 +1,16 @@
 // The sheet prints each row's group above it, so a word that's in a group's name would be given
 // away.
+import text_search
 import ./word_list { Group, Letters }
 
-// A name as it would be on tiles, so that its capitals, spaces and punctuation can't hide a word.
+// A reader knows a word whatever its capitals and accents are.
+fn plain(letters: [Char]) -> Letters {
+  letters.flat_map(letter => text_search.fold("{letter}").char_list())
+}
+
+// Just the plain letters of a name, so that its spaces and punctuation can't hide a word.
 fn name_letters(name: Str) -> Letters {
-  word_list.spelling_of(name).char_list().filter(word_list.is_visible_letter)
+  plain(word_list.spelling_of(name).char_list().filter(word_list.is_visible_letter))
 }
 
 spec fn has_run(letters: [Char], word: [Char]) -> Bool {
@@ -12,7 +18,7 @@ spec fn has_run(letters: [Char], word: [Char]) -> Bool {
 }
 
 // The word is somewhere in the name, even as part of a longer one, as CAT is in "Big cats".
-pub spec fn gives_away(name: Str, word: [Char]) -> Bool { has_run(name_letters(name), word) }
+pub spec fn gives_away(name: Str, word: [Char]) -> Bool { has_run(name_letters(name), plain(word)) }
 
 fn contains(letters: [Char], word: [Char]) -> Bool {
   claim result == has_run(letters, word)
@@ -44,6 +50,9 @@ pub fn without_giveaways(groups: [Group]) -> List<Group> {
   names = groups.map(group => name_letters(group.name))
   groups.map(group => Group {
     name: group.name,
-    words: group.words.filter(word => not names.any(name => contains(name, word.letters))),
+    words: group.words.filter(word => {
+      letters = plain(word.letters)
+      not names.any(name => contains(name, letters))
+    }),
   })
 }

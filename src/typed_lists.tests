@@ -2,15 +2,15 @@
 import ./word_list { Letters }
 
 pub table TypedLetter | typed: Str | capitals: Str | unaccented: Str {
-  a | "a" | "A" | "a"
-  capital_a | "A" | "A" | "A"
-  b | "b" | "B" | "b"
-  e | "e" | "E" | "e"
-  e_acute | "\u{e9}" | "É" | "e"
-  e_then_acute | "e\u{301}" | "É" | "e"
-  sharp_s | "ß" | "SS" | "ß"
-  zhe | "ж" | "Ж" | "ж"
-  omega_tonos | "ώ" | "Ώ" | "ω"
+  a                   | "a"        | "A"           | "a"
+  capital_a           | "A"        | "A"           | "A"
+  b                   | "b"        | "B"           | "b"
+  e                   | "e"        | "E"           | "e"
+  e_acute             | "\u{e9}"   | "É"           | "e"
+  e_then_acute        | "e\u{301}" | "É"           | "e"
+  sharp_s             | "ß"        | "SS"          | "ß"
+  zhe                 | "ж"        | "Ж"           | "ж"
+  omega_tonos         | "ώ"        | "Ώ"           | "ω"
 }
 
 // What may come between two letters, and gets no tile.
