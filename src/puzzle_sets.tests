@@ -71,6 +71,19 @@ test "the rules hold for words that are easily confused" (
   expect_rules(set_from(text, grade, 3, seed), grade, text)
 }
 
+// Many of these have no weave at all, and a search that's slow to see that runs out of time.
+test "words that share a beginning, a middle or an end are woven, or soon given up on" {
+  (common, place, grade) = (each("S", "ES", "ABC", "SS"), each(0..=6), each(Grade.all))
+  var rng = random.new(1)
+  words = List.filled_by(40, _ => {
+    stem = text_of(List.filled_by(6, _ => Char(u8(Int('F') + rng.below(13)))))
+    stem[..place] + common + stem[place..]
+  })
+
+  found = set_from("1920s: {words.join(",")}", grade, 1, 1)
+  if grade != :expert and common != "SS" { expect found.size == 1 }
+}
+
 test "the groups take turns" {
   found = set_from(themes, :easy, 6, u32(each(0..3)))
   expect found.map(puzzle => puzzle.theme).sorted()
