@@ -47,6 +47,9 @@ give it away. A `#` begins a comment, unless it's straight before a digit or aft
 | hard | 3 | 2 | 80 |
 | expert | 3 | 1 | the highest |
 
+No expert row can be made from three words with the same first letter, or the same last one, so a
+group of plurals needs an easier grade.
+
 The hiding score is the percentage of possible giveaways that a row avoids. A giveaway is two
 successive letters of a word side by side (its first two count twice), or three on a steady beat,
 such as every second tile. Where words have very many weaves, a random 1,000 or so are scored.

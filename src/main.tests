@@ -84,6 +84,7 @@ test "a count that was asked for is met, or nothing is made" with scenarios {
       1,
       "found only 2 puzzles. Each medium one takes 2 unused words of similar length from one "
         + "group, with at most 30 letters in all and no second answer. "
+        + "Words that begin or end alike may need an easier grade. "
         + "A word that's in a group's name isn't used",
     )
     expect run_command("list -n 0").exit_code == 2

@@ -79,6 +79,7 @@ pub fn make(
 
   answer = words.map(word => word.letters)
   if answer.sum(word => word.size) > max_tiles or has_repeat(answer) { return none }
+  if not weaving.can_weave(answer, grade.longest_piece) { return none }
   if answer.any(word => is_compound(word, listed)) { return none }
 
   weaves = weaving.weaves(answer, grade.longest_piece, edit rng)

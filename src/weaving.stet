@@ -9,6 +9,8 @@ const sample_size = 1000
 // The start of a weave. `used` has the number of letters that it has taken from each word.
 data Draft { tiles: List<Tile>, used: List<Size> }
 
+fn Draft.empty(word_count: Size) -> Draft { Draft { tiles: [], used: List.filled(word_count, 0) } }
+
 spec fn Draft.begins_weave(self, words: [Letters]) -> Bool {
   @used.size == words.size
     and @used.sum() == @tiles.size
@@ -90,6 +92,42 @@ fn longer_drafts(drafts: [Draft], words: [Letters], longest_piece: Size) -> List
   found
 }
 
+// All that decides how a draft can go on: how much of each word it has used, and how it ends.
+data Outlook { used: List<Size>, last_letters: Letters }
+
+// Whether the draft can grow to `size` tiles. It stops at the first way, so any outlook that it has
+// already tried is a dead end.
+fn Draft.can_reach(
+  self,
+  size: Int,
+  words: [Letters],
+  longest_piece: Size,
+  edit tried: Set<Outlook>,
+) -> Bool {
+  if @tiles.size >= size { return true }
+  last_letters = tiles.row(@tiles.last_items(longest_piece))
+  if not tried.add(Outlook { used: copy @used, last_letters }) { return false }
+  for longer in longer_drafts([self], words, longest_piece) {
+    if longer.can_reach(size, words, longest_piece, edit tried) { return true }
+  }
+
+  false
+}
+
+fn can_lay(size: Int, words: [Letters], longest_piece: Size) -> Bool {
+  var tried = Set<Outlook>()
+  Draft.empty(words.size).can_reach(size, words, longest_piece, edit tried)
+}
+
+// Whether any weave hides the words. A row read backward hides the words spelled backward, so the
+// search can start at either end. Words that begin or end alike have their trouble there, and a
+// search is quick to fail only if it meets the trouble early, so this tries both.
+pub fn can_weave(words: [Letters], longest_piece: Size) -> Bool {
+  size = words.sum(word => word.size)
+  can_lay(size / 2, words, longest_piece)
+    and can_lay(size, words.map(word => word.reversed()), longest_piece)
+}
+
 // Returns all the weaves that hide the words, or a sample if there are many, in a random order.
 pub fn weaves(words: [Letters], longest_piece: Size, edit rng: random.Rng) -> List<List<Tile>> {
   claim every weave in result { is_weave(weave, words) }
@@ -98,7 +136,7 @@ pub fn weaves(words: [Letters], longest_piece: Size, edit rng: random.Rng) -> Li
     every word in words { hides(row_of(weave), word, longest_piece) }
   }
 
-  var drafts: List<Draft> = [Draft { tiles: [], used: List.filled(words.size, 0) }]
+  var drafts: List<Draft> = [Draft.empty(words.size)]
   for size in 0..words.sum(word => word.size) {
     invariant all_sound(drafts, size, words, longest_piece)
 

@@ -25,15 +25,30 @@ test "a sample still finds weaves that have no letter to spare" {
   expect rows("ELEPHANT GIRAFFE KANGAROO", 2).size > 500
 }
 
+fn hides_words(weave: [Tile], words: [Letters], longest_piece: Size) -> Bool {
+  words.all(word => {
+    shown = longest_shared_piece(weave.map(tile => tile.letter), word)
+    shown <= longest_piece and shown < word.size
+  })
+}
+
 test "small words get exactly the weaves that hide them" (first: SmallWord, second: SmallWord) {
   longest_piece = each(1..4)
   words: List<Letters> = [spelled(first), spelled(second)]
-  expected = every_weave(words).filter(weave => words.all(word => {
-    shown = longest_shared_piece(weave.map(tile => tile.letter), word)
-    shown <= longest_piece and shown < word.size
-  }))
+  expected = every_weave(words).filter(weave => hides_words(weave, words, longest_piece))
+  expect can_weave(words, longest_piece) == not expected.is_empty()
 
   var rng = random.new(1)
   found = weaves(words, longest_piece, edit rng)
   expect found.size == expected.size and expected.all(weave => found.has(weave))
+}
+
+test "three words are given up on only if no weave hides them" (
+  first: SmallWord,
+  second: SmallWord,
+) {
+  (third, longest_piece) = (each("AB", "AD", "DA", "DE"), each(1, 2))
+  words: List<Letters> = [spelled(first), spelled(second), third.char_list()]
+  expect can_weave(words, longest_piece)
+    == every_weave(words).any(weave => hides_words(weave, words, longest_piece))
 }
