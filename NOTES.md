@@ -5,12 +5,21 @@
   any groups, even the same word twice. So if the list has CAT, FISH and CATFISH, no puzzle has
   CATFISH, although the sheet says how many words to look for.
 - **Whose pieces does a grade limit?** Those of the row's own words. Letters that happen to spell
-  another listed word, or part of one, are a decoy, and are allowed even if it's another row's.
+  another listed word, or part of one, are a decoy, and are allowed even if it's another row's. With
+  many three-letter words, about one sheet in ten shows one. Such weaves could be passed over.
 - **When does a heading give an answer away?** The safe reading is used: a word isn't woven if its
   letters, with or without accents, are side by side in the name of any group that the run draws on.
   That keeps TEA from "Afternoon tea", but also SEAL from "Sea life", and TABLE from a sheet that
   may have "Vegetables". Such a word still counts as a second answer. Wording that's on every sheet,
   such as "Two Words in One Line", tells the reader nothing, so TWO and LINE can be answers.
+- **Can an entry have a colon?** No: all that's before a line's first colon is a group's name. So
+  "Mission: Impossible" begins a group, and so does "apple, bread, Animals:", with no warning. A name
+  could be required to stand on a line of its own, but then "Foods: apple" would be refused.
+- **Should a long search give up?** It doesn't. In a list of thousands of words, most long rows have
+  a second answer, and a group of long words can take a minute, or over a quarter of an hour. A limit
+  would end that, but would sometimes leave a sheet short.
+- **Which other characters should be allowed?** An entry is refused if it has ‘, a non-breaking
+  hyphen, or an accent or a vowel sign that doesn't merge with its letter, as in most Hindi and Thai.
 - **What are the grades?** The spec names none. README.md has the four that were chosen.
 
 ## Rules that always hold

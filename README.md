@@ -22,8 +22,9 @@ To save an A4 sheet of letter tiles, and a key that lifts each word onto its own
     tmp/main examples/themes.txt --group Animals --grade hard --sheet tmp/sheet.svg --key tmp/key.svg
 
 Open them in a browser to print them. Each run makes new puzzles, unless you give it the `--seed`
-that's at the foot of an earlier page, with the same list and options. A page has up to 6 puzzles,
-or exactly `--count` (1 to 8). `--group` can be repeated, and without it every group is used.
+that's at the foot of an earlier page, with the same list, options and version of the program. A page
+has up to 6 puzzles, or exactly `--count` (1 to 8). `--group` can be repeated, and without it every
+group is used.
 
 ## Your list
 
@@ -66,8 +67,9 @@ The proofs are about runs that finish. They don't rule out a crash, or a very lo
   list that's searched for a second answer, whichever groups are woven.
 - A word's letters are exactly those of its spelling, less spaces, hyphens, periods and apostrophes.
 
-Splitting the text into lines and entries, putting them in capitals, and filing each under the right
-group are only tested. Those tests use drawn lists and long ones, and don't rely on the parser.
+Leaving out comments, splitting the text into names and entries, putting those in capitals, and
+filing each under the right group are only tested. Those tests use drawn lists and long ones, and
+don't rely on the parser.
 
 **Proved of every puzzle:**
 - Every letter is used once, and each word keeps its own order.
@@ -78,8 +80,8 @@ group are only tested. Those tests use drawn lists and long ones, and don't rely
 - Its words are all different, as many as the grade says, and from the group that it's labeled with.
 
 The numbers in the table of grades, the scores and the options are only tested. So is that puzzles
-are found at all. The choice of words isn't exhaustive, so with a very short list, another seed may
-find more.
+are found at all. The choice of words isn't exhaustive, so if few of a group's words go together,
+another seed may find more.
 
 **Proved of every page:**
 - No word is woven twice on it.
