@@ -171,3 +171,30 @@ test "the key doesn't overwrite the sheet" with scenarios {
     expect scenarios.read_file("a.svg") is none
   })
 }
+
+// All that's printed for a medium page with one puzzle.
+fn printout(seed: Int, theme: Str, row: Str, answer: Str) -> CommandResult {
+  title = "Two Words in One Line (medium, seed {seed})"
+  CommandResult { stdout: "{title}\n\n1. {theme}\n   {row}\n\nAnswers\n1. {answer}\n" }
+}
+
+test "a weave that spells something rude gives way to a clean one" with scenarios {
+  (theme, entries, seed, row, answer) = each(
+    ("Drinks", "whisky, stout", 6, "W S H T O I U S K T Y", "STOUT + WHISKY (hiding score 88)"),
+    ("Foods", "bread, toast", 1, "B T R O A E S A D T", "TOAST + BREAD (hiding score 87)"),
+    ("Short", "at, sit", 1, "S A I T T", "SIT + AT (hiding score 66)"),
+    ("Short", "ás, ré", 1, "R Á É S", "RÉ + ÁS (hiding score 100)"),
+    ("Short", "ass, red", 1, "R A E S S D", "RED + ASS (hiding score 87)"),
+  )
+  with_list("{theme}: {entries}\n", () => {
+    expect run_command("list --seed {seed}") == printout(seed, theme, row, answer)
+  })
+}
+
+test "words whose only fair weave is rude give no puzzle" with scenarios {
+  with_list("Short: as, re\nOther: ra, es\n", () => {
+    outcome = run_command("list --group Short --seed 1")
+    expect outcome.exit_code == 1 and outcome.stdout == ""
+    expect outcome.stderr.starts_with("weave: found no puzzles.")
+  })
+}
