@@ -1,34 +1,15 @@
 // The sheet prints each row's group above it, so a word that's in a group's name would be given
 // away.
-import text_search
+import ./reading { contains, has_run, plain }
 import ./word_list { Group, Letters }
-
-// A reader knows a word whatever its capitals and accents are.
-fn plain(letters: [Char]) -> Letters {
-  letters.flat_map(letter => text_search.fold("{letter}").char_list())
-}
 
 // Just the plain letters of a name, so that its spaces and punctuation can't hide a word.
 fn name_letters(name: Str) -> Letters {
   plain(word_list.spelling_of(name).char_list().filter(word_list.is_visible_letter))
 }
 
-spec fn has_run(letters: [Char], word: [Char]) -> Bool {
-  any end in word.size..=letters.size { letters[end - word.size..end] == word }
-}
-
 // The word is somewhere in the name, even as part of a longer one, as CAT is in "Big cats".
 pub spec fn gives_away(name: Str, word: [Char]) -> Bool { has_run(name_letters(name), plain(word)) }
-
-fn contains(letters: [Char], word: [Char]) -> Bool {
-  claim result == has_run(letters, word)
-
-  for end in word.size..=letters.size {
-    if letters[end - word.size..end] == word { return true }
-  }
-
-  false
-}
 
 pub spec fn is_secret(word: [Char], groups: [Group]) -> Bool {
   every group in groups { not gives_away(group.name, word) }
