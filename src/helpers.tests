@@ -1,4 +1,5 @@
 // What the tests share: short ways to write words and rows, and slow, obvious models of the rules.
+import unicode
 import ./drawings { read_drawing }
 import ./grades { Grade }
 import ./puzzle_sets { PuzzleSet, Request }
@@ -42,6 +43,15 @@ pub fn longest_shared_piece(row: [Char], word: [Char]) -> Int {
   }
 
   longest
+}
+
+// The words that the owner named, written out so that a slip in the program's own list is noticed.
+pub const named_rude_words =
+  "ARSE ASS BUM COCK CRAP CUNT DICK FART FUCK PISS SHAG SHIT SLAG SLUT TIT TURD TWAT WANK"
+
+pub fn spells_named_rude_word(row: [Char]) -> Bool {
+  unaccented = text_of(unicode.nfd(text_of(row)).char_list().filter(unicode.is_letter))
+  named_rude_words.words().any(word => unaccented.contains(word))
 }
 
 // Deals each letter in turn to every word that's been begun, and to a new one.

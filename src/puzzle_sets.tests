@@ -39,6 +39,7 @@ fn expect_rules(found: [Puzzle], grade: Grade, text: Str) {
     answer = puzzle.words.map(word => text_of(word.letters)).sorted()
     expect answer.size == word_count
     expect puzzle.words.all(word => groups[puzzle.theme].has(word.letters))
+    expect not helpers.spells_named_rude_word(puzzle.row())
     expect every_answer(puzzle.row(), listed) == [answer]
     expect puzzle.words.all(
       word => longest_shared_piece(puzzle.row(), word.letters) <= longest_piece

@@ -2,6 +2,7 @@
 import random
 import ./grades { Grade }
 import ./hiding { Score }
+import ./rude_words { is_clean }
 import ./separation { all_differ, is_only_answer }
 import ./tiles { Tile, hides, is_weave, row_of }
 import ./weaving
@@ -26,6 +27,8 @@ pub type Puzzle {
   claim is_weave(@tiles, letters_of(@words))
   // The row shows no longer piece of a word than its grade allows, and never a whole word.
   claim every word in letters_of(@words) { hides(row_of(@tiles), word, @grade.longest_piece) }
+  // The row spells nothing rude, whatever its accents.
+  claim is_clean(row_of(@tiles))
   claim all_differ(letters_of(@words)) and @words.size == @grade.word_count
   claim @tiles.size <= max_tiles
 

@@ -1,4 +1,4 @@
-import ./helpers { every_weave, longest_shared_piece, text_of, words_in }
+import ./helpers { every_weave, longest_shared_piece, spells_named_rude_word, text_of, words_in }
 
 fn puzzle_of(words: Str, grade: Grade, others: Str = "") -> Puzzle? {
   var rng = random.new(1)
@@ -27,6 +27,49 @@ test "a weave with a second answer gives way to another" {
   // These words have two weaves, OMXE and MOEX.
   expect puzzle_of("OX ME", :medium, "OM XE").map(puzzle => text_of(puzzle.row())) == "MOEX"
   expect puzzle_of("OX ME", :medium, "MO EX").map(puzzle => text_of(puzzle.row())) == "OMXE"
+}
+
+// Many weaves of these spell ASS or TIT, and none spells any other rude word.
+table RiskyLetter | letter: Char {
+  a               | 'A'
+  a_acute         | 'Á'
+  i               | 'I'
+  s               | 'S'
+  t               | 'T'
+}
+
+type RiskyWord = List<RiskyLetter> where 2 <= it.size <= 3
+
+test "a row is the clean weave that best suits its grade, if there's any" (
+  first: RiskyWord,
+  second: RiskyWord,
+  grade: Grade,
+) {
+  drawn = [first, second].map(word => word.map(each => each.letter))
+  words = (drawn + words_in(each("IT", "SA"))).first_items(grade.word_count)
+  if Set.of(words).size < words.size { return }
+  clean = every_weave(words)
+    .map(weave => tiles.row(weave))
+    .filter(row => not spells_named_rude_word(row))
+    .filter(row => words.all(word => {
+      longest_shared_piece(row, word) <= min(grade.longest_piece, word.size - 1)
+    }))
+
+  best = clean.min_by(row => (hiding.score(row, words) - grade.aim).abs())
+
+  // With nothing listed, no weave has a second answer.
+  var rng = random.new(1)
+  found =
+    make("Things", words.map(word => word_list.parse_word(text_of(word))), grade, [], edit rng)
+  expect (found is none) == (best is none)
+  (some(puzzle), some(best_row)) = (found, best) else return
+  expect clean.has(puzzle.row())
+  expect (puzzle.score() - grade.aim).abs() == (hiding.score(best_row, words) - grade.aim).abs()
+}
+
+test "rude weaves don't count among the ten that are checked for a second answer" {
+  // Eleven weaves of these score from 55 to 66, and they all spell TIT.
+  expect puzzle_of("TIGHT TIPTOE", :medium)?.score() == 50
 }
 
 test "a word that's made of other listed words gives no puzzle" {

@@ -1,0 +1,22 @@
+// The words that no row may spell by accident. The leader's own entries and headings aren't judged.
+import ./reading { has_run, plain }
+import ./word_list { Letters }
+
+// A word also rules out any longer one that has it inside, so plurals needn't be listed.
+const obscenities = """
+  ARSE ASS BUM COCK CRAP CUNT DICK FART FUCK PISS SHAG SHIT SLAG SLUT TIT TURD TWAT WANK
+  """
+
+const slurs = """
+  ABBO ABO BEANER BITCH CHINK COOLIE COON CRIPPLE DAGO DARKIE DARKY DYKE FAG GOOK GYPO GYPPO HOMO
+  HONKY INJUN JAP KAFFIR KIKE KRAUT LESBO MIDGET MONG NEGRO NIGGA NIGGER PAKI PIKEY POOF QUEER
+  RAGHEAD REDSKIN RETARD SAMBO SPASTIC SPAZ SPIC SQUAW TOWELHEAD TRANNY WETBACK WHORE WOG WOP YID
+  """
+
+const rude_words: List<Letters> =
+  "{obscenities} {slurs}".words().map(word => plain(word.char_list()))
+
+// No rude word's letters are side by side, from left to right, anywhere in the row.
+pub spec fn is_clean(row: [Char]) -> Bool {
+  every word in rude_words { not has_run(plain(row), word) }
+}
