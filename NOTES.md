@@ -30,6 +30,7 @@
 5. A row's two or three words are different, and all come from the group that it's labeled with.
 6. The key answers the sheet that it was made with, and the sheet gives no answer away.
 7. My word list is never overwritten.
+8. No row, printed or drawn, spells a word from the rude list.
 
 ## Other rules
 - Entries with the same letters are one word, and a group keeps the first spelling. On a tile, an
@@ -39,7 +40,10 @@
 - An entry with a digit, a symbol or fewer than two letters stops the run, with its line number.
 - The groups take turns on a sheet, in a random order. One that runs out leaves its turns to the rest.
 - No word is woven twice on a sheet, even if it's in two groups.
-- If the ten weaves that best suit the grade all have a second answer, other words are tried.
+- If the ten clean weaves that best suit the grade all have a second answer, other words are tried.
+  So they are if none of the weaves that were scored is clean.
+- In looking for a rude word, Ø counts as O, Ł as L and Æ as AE, as they do in a heading. A letter of
+  another alphabet doesn't count as the English one that it looks like.
 - Two outputs, or an output and the list, can't be the same file. Any other file is replaced.
 - The sheet is saved before the key, so a run that exits with 3 may have saved only the sheet. So
   has one that exits with 2 because a link turned out to lead from one of them to the other.

@@ -58,6 +58,19 @@ such as every second tile. Where words have very many weaves, a random 1,000 or 
 The exit code is 1 if too few puzzles were found, 2 for a mistake in the list or the options, and 3
 if the output couldn't be written.
 
+## Rude words
+
+No row spells a word from a fixed list of rude words and slurs, which is in
+[src/rude_words.stet](src/rude_words.stet). A row spells one if its letters are side by side, from
+left to right, whatever their accents. Such a weave gives way to the clean one that best suits the
+grade, even if that scores worse, and if there's none, other words are tried.
+
+Your own list isn't censored. TIT, the bird, can be an answer, appears in the key and counts as a
+second answer, and headings are printed as you wrote them.
+
+The rude list is English only, and no list can be complete, so a sheet still deserves a glance before
+you hand it out.
+
 ## What's proved, and what's tested
 
 The proofs are about runs that finish. They don't rule out a crash, or a very long search.
@@ -77,6 +90,8 @@ don't rely on the parser.
   Each row is searched for a second answer as it's made, and that search is proved to miss none.
 - The row shows no longer piece of one of its words than the grade allows, and never a whole one,
   even by borrowing letters from another word.
+- The row spells no word of the rude list. Reducing the row and the list to plain letters is only
+  tested, as is what's on the list, and that the best clean weave is the one taken.
 - Its words are all different, as many as the grade says, and from the group that it's labeled with.
 
 The numbers in the table of grades, the scores and the options are only tested. So is that puzzles
@@ -101,6 +116,3 @@ rows. Widths of text are estimates, so a very long caption that's mostly M and W
 **Checked on each run:** the list, the sheet and the key are separate files. It's proved that no file
 is saved before it's been compared with the list, but another program could still move a file after
 that.
-
-Nothing checks whether a row happens to spell something rude, so glance over a sheet before you hand
-it out.

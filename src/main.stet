@@ -77,7 +77,7 @@ fn shortage(set: PuzzleSet) -> Text {
   "found {found}. Each {set.grade.name} one takes {set.grade.word_count} unused words of similar "
     + "length from one group, with at most {puzzles.max_tiles} letters in all and no second answer. "
     + "Words that begin or end alike may need an easier grade. "
-    + "A word that's in a group's name isn't used"
+    + "A word that's in a group's name isn't used, and nor is a row that spells something rude"
 }
 
 fn make_set(options: Options) -> PuzzleSet {

@@ -85,7 +85,7 @@ test "a count that was asked for is met, or nothing is made" with scenarios {
       "found only 2 puzzles. Each medium one takes 2 unused words of similar length from one "
         + "group, with at most 30 letters in all and no second answer. "
         + "Words that begin or end alike may need an easier grade. "
-        + "A word that's in a group's name isn't used",
+        + "A word that's in a group's name isn't used, and nor is a row that spells something rude",
     )
     expect run_command("list -n 0").exit_code == 2
     expect run_command("list -n 9").exit_code == 2
@@ -196,5 +196,20 @@ test "words whose only fair weave is rude give no puzzle" with scenarios {
     outcome = run_command("list --group Short --seed 1")
     expect outcome.exit_code == 1 and outcome.stdout == ""
     expect outcome.stderr.starts_with("weave: found no puzzles.")
+  })
+}
+
+test "a rude word in the list is an answer like any other, under its own heading" with scenarios {
+  with_list("Birds of Scunthorpe: tit, wren", () => {
+    expect run_command("list --sheet sheet.svg --key key.svg").stdout.contains("TIT")
+    expect captions_in("sheet.svg") == ["1. Birds of Scunthorpe"]
+    expect captions_in("key.svg")[0].contains("TIT")
+  })
+}
+
+test "a rude word in the list counts as a second answer" with scenarios {
+  (others, exit_code) = each(("mouse", 0), ("mouse, tit", 1))
+  with_list("Birds: titmouse, sparrow\nOthers: {others}", () => {
+    expect run_command("list --group Birds").exit_code == exit_code
   })
 }

@@ -2,7 +2,7 @@
 import random
 import ./grades { Grade }
 import ./hiding { Score }
-import ./rude_words { is_clean }
+import ./rude_words { is_clean, is_rude }
 import ./separation { all_differ, is_only_answer }
 import ./tiles { Tile, hides, is_weave, row_of }
 import ./weaving
@@ -11,7 +11,7 @@ import ./word_list { Letters, Word }
 // Any more, and the tiles on one line of a page would be too small to read.
 pub const max_tiles = 30
 
-// If this many of the best weaves all have a second answer, other words are a better bet.
+// If this many of the best clean weaves all have a second answer, other words are a better bet.
 const weaves_to_check = 10
 
 pub spec fn letters_of(words: [Word]) -> [Letters] { words.map(word => word.letters) }
@@ -63,7 +63,8 @@ fn ranking(weaves: [List<Tile>], answer: [Letters], aim: Score) -> List<Int> {
   List.filled_by(weaves.size, at => at).sorted_by(at => misses[at])
 }
 
-// Returns none if no weave was found that fits on a line, suits the grade and has one answer.
+// Returns none if no weave was found that fits on a line, suits the grade, spells nothing rude and
+// has one answer.
 pub fn make(
   theme: Str,
   words: [Word],
@@ -86,10 +87,16 @@ pub fn make(
   if answer.any(word => is_compound(word, listed)) { return none }
 
   weaves = weaving.weaves(answer, grade.longest_piece, edit rng)
-  for at in ranking(weaves, answer, grade.aim).first_items(weaves_to_check) {
-    if separation.has_one_answer(tiles.row(weaves[at]), answer, listed) {
+  var checked = 0
+  for at in ranking(weaves, answer, grade.aim) {
+    row = tiles.row(weaves[at])
+    if is_rude(row) { continue }
+    if separation.has_one_answer(row, answer, listed) {
       return Puzzle { theme, grade, words, tiles: weaves[at] }
     }
+
+    checked += 1
+    if checked == weaves_to_check { break }
   }
 
   none

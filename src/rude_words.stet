@@ -1,5 +1,5 @@
 // The words that no row may spell by accident. The leader's own entries and headings aren't judged.
-import ./reading { has_run, plain }
+import ./reading { contains, has_run, plain }
 import ./word_list { Letters }
 
 // A word also rules out any longer one that has it inside, so plurals needn't be listed.
@@ -19,4 +19,11 @@ const rude_words: List<Letters> =
 // No rude word's letters are side by side, from left to right, anywhere in the row.
 pub spec fn is_clean(row: [Char]) -> Bool {
   every word in rude_words { not has_run(plain(row), word) }
+}
+
+pub fn is_rude(row: [Char]) -> Bool {
+  claim result == not is_clean(row)
+
+  letters = plain(row)
+  rude_words.any(word => contains(letters, word))
 }
