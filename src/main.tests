@@ -213,3 +213,21 @@ test "a rude word in the list counts as a second answer" with scenarios {
     expect run_command("list --group Birds").exit_code == exit_code
   })
 }
+
+test "a word processor's apostrophes and hyphens get no tile, and stay in the answer"
+    with scenarios {
+  (theme, entries, row, answer) = each(
+    ("Slang", "‘em, hi\u{2011}fi", "H E I F M I", "HI\u{2011}FI + ‘EM (hiding score 87)"),
+    ("Ward", "ma’am, x\u{2013}ray", "M X A A R A M Y", "X\u{2013}RAY + MA’AM (hiding score 75)"),
+  )
+  with_list("{theme}: {entries}\n", () => {
+    expect run_command("list --seed 1") == printout(1, theme, row, answer)
+  })
+}
+
+test "the key keeps the marks that were typed" with scenarios {
+  with_list("Music: rock ‘n’ roll, swing\n", () => {
+    expect run_command("list --key key.svg").exit_code == 0
+    expect captions_in("key.svg")[0].contains("ROCK ‘N’ ROLL")
+  })
+}
