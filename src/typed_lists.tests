@@ -14,14 +14,18 @@ pub table TypedLetter | typed: Str | capitals: Str | unaccented: Str {
 }
 
 // What may come between two letters, and gets no tile.
-pub table Gap | typed: Str | printed: Str {
-  nothing     | ""         | ""
-  space       | " "        | " "
-  spaces      | " \u{a0}"  | " "
-  hyphen      | "-"        | "-"
-  period      | ". "       | ". "
-  apostrophe  | "'"        | "'"
-  curly       | "’"        | "’"
+pub table Gap  | typed: Str | printed: Str {
+  nothing      | ""         | ""
+  space        | " "        | " "
+  spaces       | " \u{a0}"  | " "
+  hyphen       | "-"        | "-"
+  period       | ". "       | ". "
+  apostrophe   | "'"        | "'"
+  curly        | "’"        | "’"
+  opening      | "‘"        | "‘"
+  true_hyphen  | "\u{2010}" | "\u{2010}"
+  non_breaking | "\u{2011}" | "\u{2011}"
+  en_dash      | "\u{2013}" | "\u{2013}"
 }
 
 pub data Entry { first: TypedLetter, rest: List<(Gap, TypedLetter)> } where 1 <= rest.size <= 3

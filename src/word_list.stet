@@ -40,7 +40,11 @@ pub fn Group.is_named(self, name: Str) -> Bool { unicode.name_key(@name) == unic
 
 // Spaces, hyphens, periods and apostrophes get no tile, and every other character does.
 pub spec fn letters_in(spelling: Str) -> [Char] {
-  spelling.char_list().filter(each => not (each.is_space() or each is '-' | '.' | '\'' | '’' | 'ʼ'))
+  spelling.char_list().filter(each => {
+    is_hyphen = each is '-' | '\u{2010}' | '\u{2011}' | '\u{2013}'
+    is_apostrophe = each is '\'' | '‘' | '’' | 'ʼ'
+    not (each.is_space() or is_hyphen or each == '.' or is_apostrophe)
+  })
 }
 
 fn has_no_tile(character: Char) -> Bool {
@@ -58,6 +62,10 @@ pub fn spelling_of(entry: Str) -> Text {
 
 pub fn parse_word(entry: Str) -> Word {
   claim if succeeds { result.spelling == spelling_of(entry) }
+
+  // An entry is only refused for what would go on its tiles, and never for a mark that gets none.
+  spec on_tiles = letters_in(spelling_of(entry))
+  claim succeeds == (on_tiles.size >= 2 and every each in on_tiles { is_visible_letter(each) })
 
   spelling = spelling_of(entry)
   letters = spelling.char_list().filter(character => not has_no_tile(character))

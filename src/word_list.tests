@@ -82,11 +82,29 @@ test "cells that are pasted from a spreadsheet are separate entries" {
   expect summary("Foods:\tfish\tice cream\t\t\n\tchips\tpeas") == "Foods=FISH+ICE CREAM+CHIPS+PEAS"
 }
 
+// The hyphens, the period and the apostrophes.
+const marks = "-\u{2010}\u{2011}\u{2013}.'‘’\u{2bc}"
+
 test "only a space, a hyphen, a period or an apostrophe joins two words into one entry" {
   between = each(common_characters())
   list = parse("Pets: ox\ncat{between}dog") catch _ { return }
   expect list.all_words().has("CATDOG".char_list())
-    == (unicode.category(between) == :space_separator or "-.'’".char_list().has(between))
+    == (unicode.category(between) == :space_separator or marks.char_list().has(between))
+}
+
+test "a hyphen, a period or an apostrophe never changes which word an entry is" {
+  (mark, at) = (each(marks.char_list()), each(0..=4))
+  marked = "{"HIFI"[..at]}{mark}{"HIFI"[at..]}"
+  expect parse_word(marked).letters == "HIFI".char_list()
+  expect summary("Sound: {marked}, hifi, hi-fi") == "Sound={marked}"
+}
+
+test "any other punctuation or symbol is refused, with its line" {
+  for code in 0..0x10000 {
+    sign = Char.of(u32(code)) else continue
+    if not unicode.is_punctuation_or_symbol(sign) or "{marks},:".char_list().has(sign) { continue }
+    expect parse("Sound:\nhi{sign}fi") fails BadLine { number: 2, problem: :not_a_letter(_) }
+  }
 }
 
 test "a group that's named again is continued" {
