@@ -18,8 +18,6 @@
 - **Should a long search give up?** It doesn't. In a list of thousands of words, most long rows have
   a second answer, and a group of long words can take a minute, or over a quarter of an hour. A limit
   would end that, but would sometimes leave a sheet short.
-- **Which other characters should be allowed?** An entry is refused if it has ‘, a non-breaking
-  hyphen, or an accent or a vowel sign that doesn't merge with its letter, as in most Hindi and Thai.
 - **What are the grades?** The spec names none. README.md has the four that were chosen.
 
 ## Rules that always hold
@@ -31,13 +29,16 @@
 6. The key answers the sheet that it was made with, and the sheet gives no answer away.
 7. My word list is never overwritten.
 8. No row, printed or drawn, spells a word from the rude list.
+9. An apostrophe or a hyphen never gets a tile, and never changes which word an entry is.
 
 ## Other rules
 - Entries with the same letters are one word, and a group keeps the first spelling. On a tile, an
   accented letter differs from the plain one, and ß becomes SS.
 - Any kind of line break ends a line, even a lone CR. A tab ends an entry, as a comma does.
 - A group that's named twice, in any mix of capitals, is one group.
-- An entry with a digit, a symbol or fewer than two letters stops the run, with its line number.
+- An entry with a digit, a symbol or fewer than two letters stops the run, with its line number. So
+  does one with a long dash (—), a soft hyphen, or an accent or a vowel sign that doesn't merge with
+  its letter, as in most Hindi and Thai.
 - The groups take turns on a sheet, in a random order. One that runs out leaves its turns to the rest.
 - No word is woven twice on a sheet, even if it's in two groups.
 - If the ten clean weaves that best suit the grade all have a second answer, other words are tried.

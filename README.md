@@ -34,7 +34,10 @@ group is used.
       tiger
       mouse
 
-Save it as UTF-8. Spaces, hyphens, periods and apostrophes get no tile, and a row holds 30 tiles.
+Save it as UTF-8. A row holds 30 tiles. Spaces, hyphens, periods and apostrophes get no tile, and
+that includes a word processor's ‘, ’, ʼ, en dash (–) and hyphens (U+2010 and U+2011). An answer keeps
+the marks that you typed, and entries that differ only in those are one word.
+
 A word that's in a group's name, as "tea" is in "Afternoon tea", isn't woven, since the heading would
 give it away. A `#` begins a comment, unless it's straight before a digit or after a letter, as in
 "Room #2" or "F#".
@@ -79,10 +82,11 @@ The proofs are about runs that finish. They don't rule out a crash, or a very lo
 - Once the text has been split into entries, none of them is lost: each one's letters are in the
   list that's searched for a second answer, whichever groups are woven.
 - A word's letters are exactly those of its spelling, less spaces, hyphens, periods and apostrophes.
+  An entry in a group is accepted just when that leaves two or more letters, and nothing else.
 
-Leaving out comments, splitting the text into names and entries, putting those in capitals, and
-filing each under the right group are only tested. Those tests use drawn lists and long ones, and
-don't rely on the parser.
+Leaving out comments, splitting the text into names and entries, putting those in capitals, telling
+a letter from a symbol, and filing each entry once under the right group are only tested. Those tests
+use drawn lists and long ones, and don't rely on the parser.
 
 **Proved of every puzzle:**
 - Every letter is used once, and each word keeps its own order.

@@ -47,8 +47,10 @@ pub spec fn letters_in(spelling: Str) -> [Char] {
   })
 }
 
+// A word processor puts in curly apostrophes, its own two hyphens and the en dash by itself.
 fn has_no_tile(character: Char) -> Bool {
-  character.is_space() or character is '-' | '.' | '\'' | '’' | 'ʼ'
+  character.is_space()
+    or character is '-' | '\u{2010}' | '\u{2011}' | '\u{2013}' | '.' | '\'' | '‘' | '’' | 'ʼ'
 }
 
 // Unicode counts a few invisible fillers as letters, and they'd get a blank tile.
