@@ -12,6 +12,7 @@ test words_kept {
   "Big cats: cat, lion"                         => "LION"
   "Shellfish: fish, crab"                       => "CRAB"
   "Ice-creams: ice cream, sorbet"               => "SORBET"
+  "Five o\u{2bc}clock: o'clock, teatime"        => "TEATIME"
   "Rock/pop: rock pop, jazz"                    => "JAZZ"
   "Cafe\u{301} food: caf\u{e9}, soup"           => "SOUP"
   "CAFE ET THE: café, thé, lait"                => "LAIT"
