@@ -30,3 +30,13 @@ test "a name gives away an entry, whichever of them has the accents" (entry: Ent
   name = each(entry.typed(), entry.spelling(), entry.unaccented())
   expect words_kept("{name}: {each(entry.typed(), entry.unaccented())}, jam") == "JAM"
 }
+
+test "whatever gets no tile in an entry hides nothing in a name" {
+  for code in 0..0x3001 {
+    between = Char.of(u32(code)) else panic("it's below the surrogates")
+    word = word_list.parse_word("hi{between}fi") catch _ { continue }
+    if word.letters != "HIFI".char_list() { continue }
+    expect without_giveaways([Group { name: "My hi{between}fi", words: [word] }])[0].words
+      .is_empty()
+  }
+}

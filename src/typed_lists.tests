@@ -23,6 +23,7 @@ pub table Gap  | typed: Str | printed: Str {
   apostrophe   | "'"        | "'"
   curly        | "’"        | "’"
   opening      | "‘"        | "‘"
+  modifier     | "\u{2bc}"  | "\u{2bc}"
   true_hyphen  | "\u{2010}" | "\u{2010}"
   non_breaking | "\u{2011}" | "\u{2011}"
   en_dash      | "\u{2013}" | "\u{2013}"
