@@ -5,7 +5,7 @@ import ./word_list { Group, Letters }
 
 // Just the plain letters of a name, so that its spaces and punctuation can't hide a word.
 fn name_letters(name: Str) -> Letters {
-  plain(word_list.spelling_of(name).char_list().filter(word_list.is_visible_letter))
+  plain(word_list.spelling_of(name).char_list().filter(word_list.gets_tile))
 }
 
 // The word is somewhere in the name, even as part of a longer one, as CAT is in "Big cats".

@@ -54,8 +54,13 @@ fn has_no_tile(character: Char) -> Bool {
 }
 
 // Unicode counts a few invisible fillers as letters, and they'd get a blank tile.
-pub fn is_visible_letter(character: Char) -> Bool {
+fn is_visible_letter(character: Char) -> Bool {
   unicode.is_letter(character) and not unicode.is_default_ignorable(character)
+}
+
+// Unicode counts the apostrophe ʼ as a letter too.
+pub fn gets_tile(character: Char) -> Bool {
+  is_visible_letter(character) and not has_no_tile(character)
 }
 
 pub fn spelling_of(entry: Str) -> Text {
