@@ -1,24 +1,10 @@
 # Notes
 
 ## Open questions
-- **What counts as a second answer?** The strict reading is used: any number of listed words, from
-  any groups, even the same word twice. So if the list has CAT, FISH and CATFISH, no puzzle has
-  CATFISH, although the sheet says how many words to look for.
-- **Whose pieces does a grade limit?** Those of the row's own words. Letters that happen to spell
-  another listed word, or part of one, are a decoy, and are allowed even if it's another row's. With
-  many three-letter words, about one sheet in ten shows one. Such weaves could be passed over.
-- **When does a heading give an answer away?** The safe reading is used: a word isn't woven if its
-  letters, with or without accents, are side by side in the name of any group that the run draws on.
-  That keeps TEA from "Afternoon tea", but also SEAL from "Sea life", and TABLE from a sheet that
-  may have "Vegetables". Such a word still counts as a second answer. Wording that's on every sheet,
-  such as "Two Words in One Line", tells the reader nothing, so TWO and LINE can be answers.
-- **Can an entry have a colon?** No: all that's before a line's first colon is a group's name. So
-  "Mission: Impossible" begins a group, and so does "apple, bread, Animals:", with no warning. A name
-  could be required to stand on a line of its own, but then "Foods: apple" would be refused.
-- **Should a long search give up?** It doesn't. In a list of thousands of words, most long rows have
-  a second answer, and a group of long words can take a minute, or over a quarter of an hour. A limit
-  would end that, but would sometimes leave a sheet short.
-- **What are the grades?** The spec names none. README.md has the four that were chosen.
+- **Is the ʻokina (U+02BB) of "Hawaiʻi" an apostrophe?** It looks like ‘, but it's a letter in
+  Hawaiian, and isn't among the marks that were named. So it gets a tile.
+- **Should the marks matter in a group's name?** They do, since only entries were settled. So
+  "Children's" and "Children’s" are two groups, and `--group` needs the same mark as the list.
 
 ## Rules that always hold
 1. Every letter in a row belongs to exactly one of its words, and no word is missing a letter.
@@ -32,6 +18,18 @@
 9. An apostrophe or a hyphen never gets a tile, and never changes which word an entry is.
 
 ## Other rules
+- A second answer is any number of listed words, from any groups, even the same word twice. So if the
+  list has CAT, FISH and CATFISH, no puzzle has CATFISH.
+- A grade limits only the pieces of the row's own words. Another listed word that shows in a row is a
+  decoy, and is allowed even if it's another row's answer.
+- A word isn't woven if its letters, with or without accents, are side by side in the name of any
+  group that the run draws on. That keeps SEAL from "Sea life", and TABLE from a sheet that may have
+  "Vegetables". Such a word still counts as a second answer. Wording that's on every sheet, such as
+  "Two Words in One Line", tells the reader nothing, so TWO and LINE can be answers.
+- The grades are the four in README.md.
+- All that's before a line's first colon is a group's name. So "Mission: Impossible" begins a group,
+  and so does "apple, bread, Animals:", with no warning.
+- The search has no time limit.
 - Entries with the same letters are one word, and a group keeps the first spelling. On a tile, an
   accented letter differs from the plain one, and ß becomes SS.
 - Any kind of line break ends a line, even a lone CR. A tab ends an entry, as a comma does.

@@ -38,6 +38,12 @@ Save it as UTF-8. A row holds 30 tiles. Spaces, hyphens, periods and apostrophes
 that includes a word processor's ‘, ’, ʼ, en dash (–) and hyphens (U+2010 and U+2011). An answer keeps
 the marks that you typed, and entries that differ only in those are one word.
 
+All that's before a line's first colon is a group's name. So begin each group on a new line, and leave
+the colon out of an entry such as "Mission: Impossible".
+
+The search has no time limit, and a list of many thousands of words can be slow. Beside such a list, a
+group of long words can take a minute, or over a quarter of an hour.
+
 A word that's in a group's name, as "tea" is in "Afternoon tea", isn't woven, since the heading would
 give it away. A `#` begins a comment, unless it's straight before a digit or after a letter, as in
 "Room #2" or "F#".
