@@ -88,11 +88,12 @@ The proofs are about runs that finish. They don't rule out a crash, or a very lo
 - Once the text has been split into entries, none of them is lost: each one's letters are in the
   list that's searched for a second answer, whichever groups are woven.
 - A word's letters are exactly those of its spelling, less spaces, hyphens, periods and apostrophes.
-  An entry in a group is accepted just when that leaves two or more letters, and nothing else.
+  An entry makes a word just when that leaves two or more letters, and nothing else.
 
 Leaving out comments, splitting the text into names and entries, putting those in capitals, telling
-a letter from a symbol, and filing each entry once under the right group are only tested. Those tests
-use drawn lists and long ones, and don't rely on the parser.
+a letter from a symbol, and filing each entry once under the right group are only tested. So is that a
+list with no mistakes is accepted. Those tests use drawn lists and long ones, and don't rely on the
+parser.
 
 **Proved of every puzzle:**
 - Every letter is used once, and each word keeps its own order.
