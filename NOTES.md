@@ -1,10 +1,11 @@
 # Notes
 
 ## Open questions
-- **Is the ʻokina (U+02BB) of "Hawaiʻi" an apostrophe?** It looks like ‘, but it's a letter in
-  Hawaiian, and isn't among the marks that were named. So it gets a tile.
-- **Should the marks matter in a group's name?** They do, since only entries were settled. So
-  "Children's" and "Children’s" are two groups, and `--group` needs the same mark as the list.
+- **Should SUN and HAT be kept off a sheet that has hints?** They aren't, since hints may not change
+  the puzzles and the example is always the same. So if your list has both in one group, a row can
+  turn out to be the worked example.
+- **Should a word that's in a heading be a decoy?** It can be, as TEA can under "Afternoon tea", since
+  it's in the row's group. A player who knows that such a word is never woven can rule it out.
 
 ## Rules that always hold
 1. Every letter in a row belongs to exactly one of its words, and no word is missing a letter.
@@ -16,6 +17,9 @@
 7. My word list is never overwritten.
 8. No row, printed or drawn, spells a word from the rude list.
 9. An apostrophe or a hyphen never gets a tile, and never changes which word an entry is.
+10. Every hint is true, and none gives the answer away: either at least half of each word's letters
+    stay blank, or the choices include a decoy.
+11. Asking for hints never changes the puzzles, the plain sheet or the key.
 
 ## Other rules
 - A second answer is any number of listed words, from any groups, even the same word twice. So if the
@@ -33,7 +37,11 @@
 - Entries with the same letters are one word, and a group keeps the first spelling. On a tile, an
   accented letter differs from the plain one, and ß becomes SS.
 - Any kind of line break ends a line, even a lone CR. A tab ends an entry, as a comma does.
-- A group that's named twice, in any mix of capitals, is one group.
+- A group that's named twice, in any mix of capitals, is one group, and its heading keeps the first
+  spelling. In a name, and in `--group`, all the apostrophes count as one mark, and so do all the
+  hyphens and the en dash. A mark still differs from a space, and from no mark.
+- The ʻokina (U+02BB) of "Hawaiʻi" is a letter, and not an apostrophe. It gets a tile, and a blank in a
+  hint.
 - An entry with a digit, a symbol or fewer than two letters stops the run, with its line number. So
   does one with a long dash (—), a soft hyphen, or an accent or a vowel sign that doesn't merge with
   its letter, as in most Hindi and Thai.
@@ -44,5 +52,9 @@
 - In looking for a rude word, Ø counts as O, Ł as L and Æ as AE, as they do in a heading. A letter of
   another alphabet doesn't count as the English one that it looks like.
 - Two outputs, or an output and the list, can't be the same file. Any other file is replaced.
-- The sheet is saved before the key, so a run that exits with 3 may have saved only the sheet. So
-  has one that exits with 2 because a link turned out to lead from one of them to the other.
+- The sheet is saved first, then the key, and then the hint sheet, so a run that exits with 3 may have
+  saved only the earlier ones. So has one that exits with 2 because a link turned out to lead from one
+  of them to another.
+- Choices are sorted by their plain letters, so Ø counts as O and Æ as AE there too. The ʻokina comes
+  before A, and other alphabets come after Z, in Unicode's order.
+- The hint sheet's instructions count "answers" and not "words", since an entry may be a phrase.
