@@ -231,3 +231,14 @@ test "the key keeps the marks that were typed" with scenarios {
     expect captions_in("key.svg")[0].contains("ROCK ‘N’ ROLL")
   })
 }
+
+test "a group is found with any apostrophe, and its heading keeps the first" with scenarios {
+  with_list("Children’s games: conkers\nChildren's games: marbles\n", () => {
+    expect run_command(`list --group "Children's games" --seed 1`) == printout(
+      1,
+      "Children’s games",
+      "C M O N A K R B E L R S E S",
+      "MARBLES + CONKERS (hiding score 83)",
+    )
+  })
+}

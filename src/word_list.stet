@@ -36,21 +36,36 @@ pub fn WordList.all_words(self) -> List<Letters> {
   @groups.flat_map(group => group.words.map(word => word.letters))
 }
 
-pub fn Group.is_named(self, name: Str) -> Bool { unicode.name_key(@name) == unicode.name_key(name) }
+// Names are the same if they differ only in their capitals, or in their kinds of apostrophe and
+// hyphen.
+fn name_key(name: Str) -> Text {
+  var key = ""
+  for character in unicode.name_key(name).chars {
+    key.push_char(
+      if is_apostrophe(character) { '\'' } else if is_hyphen(character) { '-' } else { character }
+    )
+  }
+
+  key
+}
+
+pub fn Group.is_named(self, name: Str) -> Bool { name_key(@name) == name_key(name) }
 
 // Spaces, hyphens, periods and apostrophes get no tile, and every other character does.
 pub spec fn letters_in(spelling: Str) -> [Char] {
   spelling.char_list().filter(each => {
-    is_hyphen = each is '-' | '\u{2010}' | '\u{2011}' | '\u{2013}'
-    is_apostrophe = each is '\'' | '‘' | '’' | 'ʼ'
-    not (each.is_space() or is_hyphen or each == '.' or is_apostrophe)
+    hyphen = each is '-' | '\u{2010}' | '\u{2011}' | '\u{2013}'
+    apostrophe = each is '\'' | '‘' | '’' | 'ʼ'
+    not (each.is_space() or hyphen or each == '.' or apostrophe)
   })
 }
 
 // A word processor puts in curly apostrophes, its own two hyphens and the en dash by itself.
+fn is_apostrophe(character: Char) -> Bool { character is '\'' | '‘' | '’' | 'ʼ' }
+fn is_hyphen(character: Char) -> Bool { character is '-' | '\u{2010}' | '\u{2011}' | '\u{2013}' }
+
 fn has_no_tile(character: Char) -> Bool {
-  character.is_space()
-    or character is '-' | '\u{2010}' | '\u{2011}' | '\u{2013}' | '.' | '\'' | '‘' | '’' | 'ʼ'
+  character.is_space() or is_hyphen(character) or character == '.' or is_apostrophe(character)
 }
 
 // Unicode counts a few invisible fillers as letters, and they'd get a blank tile.
@@ -158,7 +173,8 @@ type Reader { groups: List<Group> = [], current: Int? = none }
 fn Reader.open_group(edit self, name: Str) {
   claim keeps_words(old @groups, @groups)
 
-  @current = @groups.find_where(group => group.is_named(name))
+  key = name_key(name)
+  @current = @groups.find_where(group => name_key(group.name) == key)
   if @current is none {
     @current = @groups.size
     @groups.push(Group { name, words: [] })

@@ -111,6 +111,25 @@ test "a group that's named again is continued" {
   expect summary("Foods: pie\nPets: cat\nFOODS: jam\nbun") == "Foods=PIE+JAM+BUN Pets=CAT"
 }
 
+test "in a group's name, the apostrophes are one mark, the hyphens another, and no more are alike" {
+  kinds = ["'‘’\u{2bc}", "-\u{2010}\u{2011}\u{2013}", ".", " ", "\u{2bb}", "\u{2014}", "`"]
+  signs = kinds.join("").char_list()
+  (first, second) = (each(signs), each(signs))
+  is_alike = kinds.any(kind => kind.contains("{first}") and kind.contains("{second}"))
+  expect summary("Jo{first}s: pie\nJO{second}S: jam\nJos: bun")
+    == if is_alike {
+      "Jo{first}s=PIE+JAM Jos=BUN"
+    } else {
+      "Jo{first}s=PIE JO{second}S=JAM Jos=BUN"
+    }
+
+  expect Group { name: "Jo{first}s", words: [] }.is_named("jo{second}s") == is_alike
+}
+
+test "the ʻokina is a letter" {
+  expect parse_word("Hawai\u{2bb}i").letters == "HAWAI\u{2bb}I".char_list()
+}
+
 test "entries with the same letters are one word" {
   expect summary("Foods: ice  cream, Ice-Cream, icecream") == "Foods=ICE CREAM"
   expect summary("Foods: caf\u{e9}, cafe\u{301}, cafe") == "Foods=CAFÉ+CAFE"
