@@ -1,7 +1,15 @@
 // A set of puzzles as plain text, for the leader to look over.
+import ./hints { Hint }
 import ./puzzle_sets { PuzzleSet }
 
-pub fn text(set: PuzzleSet) -> Text {
+fn hint_section(row_hints: [Hint]) -> Text {
+  if row_hints.is_empty() { return "" }
+  var lines = ""
+  for index, hint in row_hints { lines.add("{index + 1}. {hint.text()}\n") }
+  "Hints\n{lines}\n"
+}
+
+pub fn text(set: PuzzleSet, row_hints: [Hint] = []) -> Text {
   var rows = "", answers = ""
   for index, puzzle in set.puzzles {
     row = puzzle.row().map(letter => "{letter}").join(" ")
@@ -9,5 +17,5 @@ pub fn text(set: PuzzleSet) -> Text {
     answers.add("{index + 1}. {puzzle.answer()} (hiding score {puzzle.score()})\n")
   }
 
-  "{set.grade.title()} ({set.label()})\n\n{rows}\nAnswers\n{answers}"
+  "{set.grade.title()} ({set.label()})\n\n{rows}\n{hint_section(row_hints)}Answers\n{answers}"
 }

@@ -3,6 +3,7 @@ import cli
 import io
 import system
 import ./grades { Grade }
+import ./hints { HintKind }
 import ./key
 import ./listing
 import ./puzzle_sets { PuzzleSet, Request }
@@ -24,12 +25,17 @@ data Options {
   group: List<Text>,       // only weave words from this group
   count: Count?,           // how many puzzles, from 1 to 8 (default: up to 6)
   seed: u32?,              // make the same puzzles as an earlier run
+  hint: HintKind?,         // print a hint for each row
   sheet: cli.File?,        // save the puzzles here, as SVG
   key: cli.File?,          // save their answers here, as SVG
 }
 
 Options is cli.Cli {
-  list as "LIST", grade as "--grade", group as "--group NAME", count as "-n --count"
+  list as "LIST",
+  grade as "--grade",
+  group as "--group NAME",
+  count as "-n --count",
+  hint as "--hint KIND"
 }
 
 type Failure = bad_input(Text) | too_few(Text) | lost_output(Text)
@@ -44,7 +50,8 @@ claim before word_list.parse(text) {
 claim before puzzle_sets.make(list, _) { word_list.parse returned list }
 claim before sheet.svg(set) { puzzle_sets.make returned set }
 claim before key.svg(set) { puzzle_sets.make returned set }
-claim before listing.text(set) { puzzle_sets.make returned set }
+claim before hints.make(_, set) { puzzle_sets.make returned set }
+claim before listing.text(set, _) { puzzle_sets.make returned set }
 
 // The only way that a file is changed is by `save`, and only `run` calls that.
 claim never uses files except [files.read, save]
@@ -126,12 +133,13 @@ fn run(options: Options) {
   check_separate(options.sheet, options.key)
 
   set = make_set(options)
+  row_hints = if options.hint is some(kind) { hints.make(kind, set) } else { [] }
   if options.sheet is some(file) { save(file, sheet.svg(set)) }
 
   // A link to a new file, or a name on a disk that ignores capitals, only clashes once it exists.
   check_separate(options.sheet, options.key)
   if options.key is some(file) { save(file, key.svg(set)) }
-  io.write_stdout(listing.text(set)) catch e { fail Failure.lost_output("{e}") }
+  io.write_stdout(listing.text(set, row_hints)) catch e { fail Failure.lost_output("{e}") }
 }
 
 fn report_error(exit_code: u8, message: Str) -> u8 {

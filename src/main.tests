@@ -242,3 +242,66 @@ test "a group is found with any apostrophe, and its heading keeps the first" wit
     )
   })
 }
+
+test "the lengths are printed between the rows and the answers" with scenarios {
+  with_list("Christmas: mince pie, holly\n", () => {
+    expect run_command("list --seed 1 --hint lengths") == CommandResult {
+      stdout: """
+        Two Words in One Line (medium, seed 1)
+
+        1. Christmas
+           M H I N O C L E P L I Y E
+
+        Hints
+        1. _____ + _____ ___
+
+        Answers
+        1. HOLLY + MINCE PIE (hiding score 81)
+
+        """,
+    }
+  })
+}
+
+test "the starts show each entry's first letter, even after a mark" with scenarios {
+  with_list("Music: ’cello, hi-fi, étude\n", () => {
+    expect run_command("list --grade hard --seed 2 --hint starts") == CommandResult {
+      stdout: """
+        Three Words in One Line (hard, seed 2)
+
+        1. Music
+           É H T C U I E F L L I D E O
+
+        Hints
+        1. ’C____ + É____ + H_-__
+
+        Answers
+        1. ’CELLO + ÉTUDE + HI-FI (hiding score 81)
+
+        """,
+    }
+  })
+}
+
+test "hints change nothing else that's printed, and nor the sheet or the key" with scenarios {
+  (kind, grade) = (each(HintKind.all), each(Grade.medium, :hard))
+  with_list(themes, () => {
+    command = "list --grade {grade.name} --seed 3 -n 3"
+    plain = run_command("{command} --sheet sheet.svg --key key.svg").stdout
+    hinted = run_command("{command} --hint {kind.name} --sheet sheet2.svg --key key2.svg").stdout
+    [title, rows, hint_lines, answers] =
+      hinted.split_text("\n\n") else panic("a section is missing")
+    expect plain == [title, rows, answers].join("\n\n") and hint_lines.lines().size == 4
+    expect rows_in("sheet.svg").size == 3 and rows_in("key.svg").size == 3
+    expect scenarios.read_file("sheet2.svg") == scenarios.read_file("sheet.svg")
+    expect scenarios.read_file("key2.svg") == scenarios.read_file("key.svg")
+  })
+}
+
+test "an unknown kind of hint is refused" with scenarios {
+  with_list(short_list, () => {
+    outcome = run_command("list --hint riddles --sheet sheet.svg")
+    expect outcome.exit_code == 2 and outcome.stdout == "" and outcome.stderr.contains("--hint ")
+    expect scenarios.read_file("sheet.svg") is none
+  })
+}

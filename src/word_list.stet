@@ -52,19 +52,21 @@ fn name_key(name: Str) -> Text {
 pub fn Group.is_named(self, name: Str) -> Bool { name_key(@name) == name_key(name) }
 
 // Spaces, hyphens, periods and apostrophes get no tile, and every other character does.
+pub spec fn is_mark(character: Char) -> Bool {
+  hyphen = character is '-' | '\u{2010}' | '\u{2011}' | '\u{2013}'
+  apostrophe = character is '\'' | '‘' | '’' | 'ʼ'
+  character.is_space() or hyphen or character == '.' or apostrophe
+}
+
 pub spec fn letters_in(spelling: Str) -> [Char] {
-  spelling.char_list().filter(each => {
-    hyphen = each is '-' | '\u{2010}' | '\u{2011}' | '\u{2013}'
-    apostrophe = each is '\'' | '‘' | '’' | 'ʼ'
-    not (each.is_space() or hyphen or each == '.' or apostrophe)
-  })
+  spelling.char_list().filter(each => not is_mark(each))
 }
 
 // A word processor puts in curly apostrophes, its own two hyphens and the en dash by itself.
 fn is_apostrophe(character: Char) -> Bool { character is '\'' | '‘' | '’' | 'ʼ' }
 fn is_hyphen(character: Char) -> Bool { character is '-' | '\u{2010}' | '\u{2011}' | '\u{2013}' }
 
-fn has_no_tile(character: Char) -> Bool {
+pub fn has_no_tile(character: Char) -> Bool {
   character.is_space() or is_hyphen(character) or character == '.' or is_apostrophe(character)
 }
 
