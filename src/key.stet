@@ -3,6 +3,7 @@ import markup
 import ./page { Paint }
 import ./puzzle_sets { PuzzleSet }
 import ./puzzles { Puzzle }
+import ./tiles { Tile }
 
 // Each track has its own height too, so the key still works when it's printed in gray.
 const track_paints = [
@@ -12,7 +13,7 @@ const track_paints = [
 ]
 
 // The tracks are levels 0, 1 and perhaps 2, from the top, and the row is the level below them.
-data Grid { column_width: Int, level_height: Int }
+pub data Grid { column_width: Int, level_height: Int }
 
 fn Grid.x(self, column: Int) -> Int { column * @column_width + @column_width / 2 }
 fn Grid.top(self, level: Int) -> Int { page.caption_height + level * @level_height }
@@ -57,16 +58,12 @@ fn caption(number: Int, puzzle: Puzzle) -> Html {
     """
 }
 
-fn slot(number: Int, puzzle: Puzzle, height: Int) -> Html {
-  grid = Grid {
-    column_width: page.column_width(puzzle.tiles.size),
-    level_height: (height * 92 / 100 - page.caption_height) / (puzzle.words.size + 1),
-  }
-
-  row_top = grid.top(puzzle.words.size)
-  var shapes: List<Html> = [caption(number, puzzle)]
-  for track in 0..puzzle.words.size { shapes.push(rail(grid, track, puzzle.tiles.size)) }
-  for column, tile in puzzle.tiles {
+// A row of tiles, with each word on its track above it. It begins below a caption's room.
+pub fn lifted_row(grid: Grid, row: [Tile], track_count: Size) -> List<Html> {
+  row_top = grid.top(track_count)
+  var shapes = List<Html>()
+  for track in 0..track_count { shapes.push(rail(grid, track, row.size)) }
+  for column, tile in row {
     paint = track_paints[tile.track]
     shapes.push(bead(grid, tile.letter, column, tile.track, row_top))
     shapes.push(
@@ -74,14 +71,23 @@ fn slot(number: Int, puzzle: Puzzle, height: Int) -> Html {
     )
   }
 
-  "{shapes}"
+  shapes
+}
+
+fn slot(number: Int, puzzle: Puzzle, height: Int) -> Html {
+  grid = Grid {
+    column_width: page.column_width(puzzle.tiles.size),
+    level_height: (height * 92 / 100 - page.caption_height) / (puzzle.words.size + 1),
+  }
+
+  "{caption(number, puzzle)}{lifted_row(grid, puzzle.tiles, puzzle.words.size)}"
 }
 
 pub fn svg(set: PuzzleSet) -> Text {
-  height = page.slot_height(set.puzzles.size)
+  height = page.slot_height(:short, set.puzzles.size)
   var slots = List<Html>()
   for index, puzzle in set.puzzles { slots.push(slot(index + 1, puzzle, height)) }
 
   advice = "Each word is lifted onto its own track. Matching letters can sometimes trade places."
-  page.svg("{set.grade.title()}: Key", advice, set.label(), slots)
+  page.svg(:short, "{set.grade.title()}: Key", page.advice_line(0, advice), set.label(), slots)
 }

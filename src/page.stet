@@ -1,4 +1,4 @@
-// What the sheet and the key share: an A4 page with a heading, and a slot for each puzzle.
+// What the sheets and the key share: an A4 page with a heading, and a slot for each puzzle.
 // Lengths are in tenths of a millimeter.
 import markup
 import unicode
@@ -6,7 +6,6 @@ import unicode
 const page_width = 2100
 const page_height = 2970
 const margin = 140
-const slots_top = 450
 const widest_column = 130
 
 // Without this, a browser adds margins of its own, and the page spills onto a second sheet.
@@ -19,22 +18,29 @@ pub const soft_ink = "#5d6b76"
 
 pub data Paint { fill: Str, edge: Str }
 
-pub fn slot_height(puzzle_count: Size) -> Int {
-  (page_height - margin - slots_top) / max(puzzle_count, 5)
+// A rule ends the header. A short one has room for a line of advice, and a tall one for four.
+pub table Header | rule_top: Int | slots_top: Int {
+  short          | 378           | 450
+  tall           | 520           | 556
 }
 
-fn slot_top(index: Size, puzzle_count: Size) -> Int {
+pub fn slot_height(header: Header, puzzle_count: Size) -> Int {
+  (page_height - margin - header.slots_top) / max(puzzle_count, 5)
+}
+
+fn slot_top(header: Header, index: Size, puzzle_count: Size) -> Int {
   require index < puzzle_count
 
   // The whole slot is below the heading, and at least 14 mm above the foot of an A4 page.
-  claim slots_top <= result and result + slot_height(puzzle_count) <= 2970 - 140
+  claim header.slots_top <= result and result + slot_height(header, puzzle_count) <= 2970 - 140
 
-  slots_top + index * slot_height(puzzle_count)
+  header.slots_top + index * slot_height(header, puzzle_count)
 }
 
-pub proof fn slots_are_apart(earlier: Size, later: Size, puzzle_count: Size) {
+pub proof fn slots_are_apart(header: Header, earlier: Size, later: Size, puzzle_count: Size) {
   require earlier < later < puzzle_count
-  claim slot_top(earlier, puzzle_count) + slot_height(puzzle_count) <= slot_top(later, puzzle_count)
+  claim slot_top(header, earlier, puzzle_count) + slot_height(header, puzzle_count)
+    <= slot_top(header, later, puzzle_count)
 }
 
 // The distance from one tile to the next. A long row gets narrower tiles, so that it stays on a
@@ -75,11 +81,17 @@ pub fn tile(character: Char, column: Int, top: Int, width: Int, height: Int, pai
     """
 }
 
+pub fn advice_line(index: Size, text: Str) -> Html {
+  """
+    <text x="{margin}" y="{325 + 54 * index}" font-size="40" fill="{ink}">{text}</text>
+    """
+}
+
 // Each slot is drawn from its own top left corner.
-pub fn svg(title: Str, advice: Str, label: Str, slots: [Html]) -> Text {
+pub fn svg(header: Header, title: Str, advice: Html, label: Str, slots: [Html]) -> Text {
   var placed = List<Html>()
   for index, slot in slots {
-    top = slot_top(index, slots.size)
+    top = slot_top(header, index, slots.size)
     placed.push("<g transform=\"translate({margin} {top})\">\n{slot}</g>\n")
   }
 
@@ -91,8 +103,8 @@ pub fn svg(title: Str, advice: Str, label: Str, slots: [Html]) -> Text {
     <rect width="{page_width}" height="{page_height}" fill="white"/>
     <text x="{margin}" y="240" font-size="104" font-weight="bold" font-family="Georgia, serif"
       fill="{ink}">{title}</text>
-    <text x="{margin}" y="325" font-size="40" fill="{ink}">{advice}</text>
-    <rect x="{margin}" y="378" width="{line_width}" height="4" fill="{ink}"/>
+    {advice}
+    <rect x="{margin}" y="{header.rule_top}" width="{line_width}" height="4" fill="{ink}"/>
     {placed}<text x="{page_width - margin}" y="{page_height - 110}" font-size="30" text-anchor="end"
       fill="{soft_ink}">{label}</text>
     </svg>

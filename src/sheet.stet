@@ -6,7 +6,7 @@ import ./puzzle_sets { PuzzleSet }
 import ./tiles { row_of }
 import ./word_list { Letters }
 
-const tile_height = 116
+pub const tile_height = 116
 const tile_paint = Paint { fill: "#fff8e7", edge: "#8a7a58" }
 
 // All that the sheet may show of a puzzle.
@@ -27,24 +27,29 @@ fn writing_lines(count: Size, y: Int) -> List<Html> {
   lines
 }
 
-fn slot(caption: Str, row: [Char], word_count: Size, height: Int) -> Html {
+// A caption, and a row of plain tiles below it.
+pub fn captioned_row(caption: Str, caption_size: Int, row: [Char], row_height: Int) -> Html {
   width = page.column_width(row.size)
   var drawn = List<Html>()
   for column, letter in row {
-    drawn.push(page.tile(letter, column, page.caption_height, width, tile_height, tile_paint))
+    drawn.push(page.tile(letter, column, page.caption_height, width, row_height, tile_paint))
   }
 
-  row_bottom = page.caption_height + tile_height
-  lines = writing_lines(word_count, row_bottom + min(135, height - row_bottom - 25))
   """
-    <text y="40" font-size="{page.caption_size(caption)}" font-weight="bold"
+    <text y="40" font-size="{caption_size}" font-weight="bold"
       fill="{page.ink}">{caption}</text>
-    {drawn}{lines}
+    {drawn}
     """
 }
 
+fn slot(caption: Str, row: [Char], word_count: Size, height: Int) -> Html {
+  row_bottom = page.caption_height + tile_height
+  lines = writing_lines(word_count, row_bottom + min(135, height - row_bottom - 25))
+  "{captioned_row(caption, page.caption_size(caption), row, tile_height)}{lines}"
+}
+
 fn draw(grade: Grade, label: Str, questions: [Question]) -> Text {
-  height = page.slot_height(questions.size)
+  height = page.slot_height(:short, questions.size)
   var slots = List<Html>()
   for index, question in questions {
     slots.push(slot("{index + 1}. {question.theme}", question.row, grade.word_count, height))
@@ -52,7 +57,7 @@ fn draw(grade: Grade, label: Str, questions: [Question]) -> Text {
 
   advice = "{grade.count_in_words()} words are mingled in each row. "
     + "Read each from left to right, and use every letter once."
-  page.svg(grade.title(), advice, label, slots)
+  page.svg(:short, grade.title(), page.advice_line(0, advice), label, slots)
 }
 
 pub fn svg(set: PuzzleSet) -> Text {
