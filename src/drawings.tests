@@ -4,10 +4,19 @@ import unicode
 
 pub data Area { left: Int, top: Int, right: Int, bottom: Int }
 
+// A4, less the centimeter at each edge that a printer may not reach.
+pub const printable = Area { left: 100, top: 100, right: 2000, bottom: 2870 }
+
 pub fn Area.encloses(self, other: Area) -> Bool {
   @left <= other.left < other.right <= @right and @top <= other.top < other.bottom <= @bottom
 }
 
+pub fn Area.overlaps(self, other: Area) -> Bool {
+  @left < other.right and other.left < @right and @top < other.bottom and other.top < @bottom
+}
+
+pub fn Area.width(self) -> Int { @right - @left }
+pub fn Area.height(self) -> Int { @bottom - @top }
 pub fn Area.center_x(self) -> Int { (@left + @right) / 2 }
 pub fn Area.center_y(self) -> Int { (@top + @bottom) / 2 }
 
@@ -53,12 +62,19 @@ fn Tag.number(self, name: Str) -> Int {
   (@attributes.get(name) else "0").to_int() else panic("it isn't a number")
 }
 
-// A capital is about 3/4 of the font size each way. These widths are a little over what Chromium
-// measures for ordinary sentences.
+// A capital is about 3/4 of the font size each way, apart from the widest. These widths are a
+// little over what Chromium measures for ordinary sentences.
 fn Tag.text_area(self, text: Str) -> Area {
   (x, y, size) = (@number("x"), @number("y"), @number("font-size"))
   small = if @get("font-weight") == "bold" { 50 } else { 45 }
-  width = size * text.char_list().sum(each => if unicode.is_upper(each) { 75 } else { small }) / 100
+  hundredths = text.char_list().sum(each => match each {
+    'M' => 84
+    'W' => 95
+    'Æ' => 100
+    else => if unicode.is_upper(each) { 75 } else { small }
+  })
+
+  width = size * hundredths / 100
   (left, right) = match @get("text-anchor") {
     "middle" => (x - width / 2, x + width / 2)
     "end" => (x - width, x)
@@ -116,7 +132,7 @@ fn Tag.offset(self) -> (Int, Int) {
 pub fn read_drawing(svg: Str) -> Drawing {
   tags = svg.split('<').list()[1..].map(piece => {
     (source, some(after)) = piece.cut('>') else panic("a tag isn't closed")
-    (parse_tag(source), "{after}")
+    (parse_tag(source), after.replace("&#39;", "'"))
   })
 
   root = tags[0].0

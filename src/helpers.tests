@@ -82,6 +82,24 @@ pub fn set_of(text: Str, grade: Grade) -> PuzzleSet {
   puzzle_sets.make(list, Request { groups: list.groups, grade, count: 8, seed: 1 })
 }
 
+const different_letters = "ABCDEFGHIJKLMNOPQRSTUVWXYZÄÖÜÉ"
+
+// A set whose rows all have this many tiles.
+pub fn set_with(
+  grade: Grade,
+  puzzle_count: Size,
+  tile_count: Size,
+  theme: Str = "1920",
+) -> PuzzleSet {
+  var words: List<Text> = List.filled(grade.word_count, "")
+  for at, letter in different_letters.char_list()[..tile_count] {
+    words[at % words.size].push_char(letter)
+  }
+
+  set = set_of("{theme}: {words.join(",")}", grade)
+  PuzzleSet { ..set, puzzles: List.filled(puzzle_count, set.puzzles[0]) }
+}
+
 pub data DrawnLetter { letter: Char, x: Int, y: Int, color: Text }
 
 // The single letters in each slot of a page, from left to right.

@@ -1,25 +1,9 @@
-import ./drawings { Area, Shape, read_drawing }
+import ./drawings { Shape, printable, read_drawing }
 import ./grades { Grade }
-import ./helpers { set_of }
+import ./helpers { set_with }
 import ./key
 import ./puzzle_sets { PuzzleSet }
 import ./sheet
-
-// A4, less the centimeter at each edge that a printer may not reach.
-const printable = Area { left: 100, top: 100, right: 2000, bottom: 2870 }
-
-const different_letters = "ABCDEFGHIJKLMNOPQRSTUVWXYZÄÖÜÉ"
-
-// A set whose rows all have this many tiles.
-fn set_with(grade: Grade, puzzle_count: Size, tile_count: Size, theme: Str = "1920") -> PuzzleSet {
-  var words: List<Text> = List.filled(grade.word_count, "")
-  for at, letter in different_letters.char_list()[..tile_count] {
-    words[at % words.size].push_char(letter)
-  }
-
-  set = set_of("{theme}: {words.join(",")}", grade)
-  PuzzleSet { ..set, puzzles: List.filled(puzzle_count, set.puzzles[0]) }
-}
 
 fn is_above(upper: [Shape], lower: [Shape]) -> Bool {
   bottom = upper.map(shape => shape.area.bottom).max() else panic("nothing was drawn")

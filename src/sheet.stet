@@ -10,7 +10,11 @@ pub const tile_height = 116
 const tile_paint = Paint { fill: "#fff8e7", edge: "#8a7a58" }
 
 // All that the sheet may show of a puzzle.
-data Question { theme: Text, row: Letters }
+pub data Question { theme: Text, row: Letters }
+
+pub fn questions_of(set: PuzzleSet) -> List<Question> {
+  set.puzzles.map(puzzle => Question { theme: puzzle.theme, row: puzzle.row() })
+}
 
 fn writing_lines(count: Size, y: Int) -> List<Html> {
   gap = 70
@@ -60,10 +64,7 @@ fn draw(grade: Grade, label: Str, questions: [Question]) -> Text {
   page.svg(:short, grade.title(), page.advice_line(0, advice), label, slots)
 }
 
-pub fn svg(set: PuzzleSet) -> Text {
-  questions = set.puzzles.map(puzzle => Question { theme: puzzle.theme, row: puzzle.row() })
-  draw(set.grade, set.label(), questions)
-}
+pub fn svg(set: PuzzleSet) -> Text { draw(set.grade, set.label(), questions_of(set)) }
 
 // Sets with the same headings and rows get the very same sheet, whatever their words and tracks
 // are.

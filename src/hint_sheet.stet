@@ -1,0 +1,71 @@
+// The sheet's puzzles again, with a hint below each row in place of its writing lines.
+import markup
+import ./boxes
+import ./grades { Grade }
+import ./hints { Hint }
+import ./page
+import ./puzzle_sets { PuzzleSet }
+import ./sheet { Question }
+import ./tiles { row_of }
+
+fn gives_letters(hint: Hint) -> Bool {
+  hint is :blanks(patterns) and patterns.any(pattern => pattern.any(cell => cell is :given(_)))
+}
+
+// These count answers and not words, since MINCE PIE and HOLLY look like three words.
+fn instructions(grade: Grade, row_hints: [Hint]) -> List<Text> {
+  var lines: List<Text> = [
+    "{grade.count_in_words()} answers are mingled in each row. An answer may be a phrase.",
+    "Read each from left to right, and use every letter once.",
+    "Write a letter in each box. A gap is a space, and + begins a new answer.",
+  ]
+
+  if row_hints.any(gives_letters) {
+    lines.push("The first letter of each answer is filled in for you.")
+  }
+
+  lines
+}
+
+fn slot(caption: Str, row: [Char], hint: Hint, height: Int) -> Html {
+  // On a full page, the tiles give up a little of their height to the hint.
+  tile_height = min(sheet.tile_height, height * 34 / 100)
+  top = page.caption_height + tile_height + height * 5 / 100
+  room = height * 93 / 100 - top
+  shapes = match hint {
+    :blanks(patterns) => boxes.draw(patterns, top, room)
+  }
+
+  caption_size = min(40, page.line_width * 100 / page.widest(caption))
+  "{sheet.captioned_row(caption, caption_size, row, tile_height)}{shapes}"
+}
+
+fn draw(grade: Grade, label: Str, questions: [Question], row_hints: [Hint]) -> Text {
+  height = page.slot_height(:tall, questions.size)
+  var slots = List<Html>(), advice = List<Html>()
+  for index, question in questions {
+    slots.push(slot("{index + 1}. {question.theme}", question.row, row_hints[index], height))
+  }
+
+  for index, line in instructions(grade, row_hints) { advice.push(page.advice_line(index, line)) }
+  page.svg(:tall, grade.title(), "{advice}", label, slots)
+}
+
+pub fn svg(set: PuzzleSet, row_hints: [Hint]) -> Text {
+  require row_hints.size == set.puzzles.size
+
+  draw(set.grade, set.label(), sheet.questions_of(set), row_hints)
+}
+
+// Sets with the same headings, rows and hints get the very same page, whatever their words and
+// tracks are.
+pub proof fn shows_only_hints(one: PuzzleSet, other: PuzzleSet, row_hints: [Hint]) {
+  require one.grade == other.grade, one.seed == other.seed
+  require one.puzzles.size == other.puzzles.size, row_hints.size == one.puzzles.size
+  require every at, puzzle in one.puzzles {
+    puzzle.theme == other.puzzles[at].theme
+      and row_of(puzzle.tiles) == row_of(other.puzzles[at].tiles)
+  }
+
+  claim svg(one, row_hints) == svg(other, row_hints)
+}
