@@ -3,6 +3,7 @@ import cli
 import io
 import system
 import ./grades { Grade }
+import ./hint_sheet
 import ./hints { HintKind }
 import ./key
 import ./listing
@@ -28,7 +29,8 @@ data Options {
   hint: HintKind?,         // print a hint for each row
   sheet: cli.File?,        // save the puzzles here, as SVG
   key: cli.File?,          // save their answers here, as SVG
-}
+  hint_sheet: cli.File?,   // save the puzzles with their hints here, as SVG
+} where hint_sheet is none or hint is not none, "--hint-sheet needs --hint, to choose the kind"
 
 Options is cli.Cli {
   list as "LIST",
@@ -40,7 +42,7 @@ Options is cli.Cli {
 
 type Failure = bad_input(Text) | too_few(Text) | lost_output(Text)
 
-// A run makes one set, from all of the text that it read, and that set goes to all three outputs.
+// A run makes one set, from all of the text that it read, and that set goes to every output.
 claim before puzzle_sets.make(_, _) { not puzzle_sets.make called }
 
 claim before word_list.parse(text) {
@@ -51,6 +53,7 @@ claim before puzzle_sets.make(list, _) { word_list.parse returned list }
 claim before sheet.svg(set) { puzzle_sets.make returned set }
 claim before key.svg(set) { puzzle_sets.make returned set }
 claim before hints.make(_, set) { puzzle_sets.make returned set }
+claim before hint_sheet.svg(set, _) { puzzle_sets.make returned set }
 claim before listing.text(set, _) { puzzle_sets.make returned set }
 
 // The only way that a file is changed is by `save`, and only `run` calls that.
@@ -118,6 +121,11 @@ fn check_separate(one: cli.File?, other: cli.File?) {
   }
 }
 
+fn check_hint_sheet_is_separate(options: Options) {
+  check_separate(options.sheet, options.hint_sheet)
+  check_separate(options.key, options.hint_sheet)
+}
+
 fn save(file: cli.File, picture: Str) {
   io.save_or_print(file.path(), add => add(picture)) catch e { fail Failure.lost_output("{e}") }
 }
@@ -130,7 +138,9 @@ fn run(options: Options) {
 
   check_separate(options.list, options.sheet)
   check_separate(options.list, options.key)
+  check_separate(options.list, options.hint_sheet)
   check_separate(options.sheet, options.key)
+  check_hint_sheet_is_separate(options)
 
   set = make_set(options)
   row_hints = if options.hint is some(kind) { hints.make(kind, set) } else { [] }
@@ -139,6 +149,10 @@ fn run(options: Options) {
   // A link to a new file, or a name on a disk that ignores capitals, only clashes once it exists.
   check_separate(options.sheet, options.key)
   if options.key is some(file) { save(file, key.svg(set)) }
+
+  // This is saved last, so that its failure can't leave a new sheet beside an old key.
+  check_hint_sheet_is_separate(options)
+  if options.hint_sheet is some(file) { save(file, hint_sheet.svg(set, row_hints)) }
   io.write_stdout(listing.text(set, row_hints)) catch e { fail Failure.lost_output("{e}") }
 }
 

@@ -245,7 +245,8 @@ test "a group is found with any apostrophe, and its heading keeps the first" wit
 
 test "the lengths are printed between the rows and the answers" with scenarios {
   with_list("Christmas: mince pie, holly\n", () => {
-    expect run_command("list --seed 1 --hint lengths") == CommandResult {
+    pages = each("", " --sheet sheet.svg --hint-sheet hints.svg --key key.svg")
+    expect run_command("list --seed 1 --hint lengths{pages}") == CommandResult {
       stdout: """
         Two Words in One Line (medium, seed 1)
 
@@ -288,7 +289,8 @@ test "hints change nothing else that's printed, and nor the sheet or the key" wi
   with_list(themes, () => {
     command = "list --grade {grade.name} --seed 3 -n 3"
     plain = run_command("{command} --sheet sheet.svg --key key.svg").stdout
-    hinted = run_command("{command} --hint {kind.name} --sheet sheet2.svg --key key2.svg").stdout
+    pages = "--sheet sheet2.svg --key key2.svg --hint-sheet hints.svg"
+    hinted = run_command("{command} --hint {kind.name} {pages}").stdout
     [title, rows, hint_lines, answers] =
       hinted.split_text("\n\n") else panic("a section is missing")
     expect plain == [title, rows, answers].join("\n\n") and hint_lines.lines().size == 4
@@ -298,10 +300,49 @@ test "hints change nothing else that's printed, and nor the sheet or the key" wi
   })
 }
 
-test "an unknown kind of hint is refused" with scenarios {
+test "an unknown kind of hint is refused, and so is a hint sheet with no kind" with scenarios {
+  options =
+    each("--hint riddles", "--hint riddles --hint-sheet hints.svg", "--hint-sheet hints.svg")
   with_list(short_list, () => {
-    outcome = run_command("list --hint riddles --sheet sheet.svg")
-    expect outcome.exit_code == 2 and outcome.stdout == "" and outcome.stderr.contains("--hint ")
-    expect scenarios.read_file("sheet.svg") is none
+    outcome = run_command("list {options} --sheet sheet.svg")
+    expect outcome.exit_code == 2
+      and outcome.stdout == ""
+      and outcome.stderr.replace("--hint-sheet", "").contains("--hint")
+    expect scenarios.read_file("sheet.svg") is none and scenarios.read_file("hints.svg") is none
+  })
+}
+
+test "the hint sheet has the printed rows and hints, with no other page and no seed"
+    with scenarios {
+  with_list(short_list, () => {
+    printed = run_command("list --hint starts --hint-sheet hints.svg").stdout.lines()
+    picture = scenarios.read_file("hints.svg") else panic("the page wasn't saved")
+    slots = read_drawing(picture).slots
+    expect slots.size == 2
+    for at, shapes in slots {
+      (heading, row, hint) = (printed[2 + 2 * at], printed[3 + 2 * at], printed[8 + at][3..])
+      expect shapes.map(shape => shape.text).join("")
+        == heading + (row + hint).replace(" ", "").replace("_", "")
+    }
+  })
+}
+
+test "the hint sheet can't be the list, the sheet or the key" with scenarios {
+  other = each("list", "sheet.svg", "key.svg")
+  with_list(short_list, () => {
+    expect run_command("list --hint starts --sheet sheet.svg --key key.svg --hint-sheet ./{other}")
+      == refusal(2, "\"{other}\" and \"./{other}\" have to be separate files")
+    expect run_command("list --hint starts --hint-sheet ./list")
+      == refusal(2, "\"list\" and \"./list\" have to be separate files")
+    expect scenarios.read_file("list") == short_list
+    expect scenarios.read_file("sheet.svg") is none and scenarios.read_file("key.svg") is none
+  })
+}
+
+test "a hint sheet that can't be written leaves a sheet and a key that match" with scenarios {
+  with_list(short_list, () => {
+    pages = "--sheet sheet.svg --key key.svg --hint-sheet missing/hints.svg"
+    expect run_command("list --hint lengths {pages}").exit_code == 3
+    expect rows_in("sheet.svg").size == 2 and rows_in("key.svg") == rows_in("sheet.svg")
   })
 }

@@ -39,6 +39,25 @@ ln list same.svg
 expect_exit 2 "$PROGRAM" list --sheet same.svg
 expect_text list 'Animals: tiger'
 
+for other_name in link.svg same.svg; do
+  expect_exit 2 "$PROGRAM" list --hint starts --hint-sheet $other_name
+  expect_text err 'have to be separate files'
+  expect_text list 'Animals: tiger'
+done
+
+# A link to a page that's yet to be saved doesn't let the hint sheet replace it.
+for page in sheet key; do
+  ln -s new-$page.svg to-$page.svg
+  expect_exit 2 "$PROGRAM" list --hint starts --$page new-$page.svg --hint-sheet to-$page.svg
+  expect_text err 'have to be separate files'
+done
+expect_text new-sheet.svg 'words are mingled'
+expect_text new-key.svg 'lifted onto its own track'
+
+expect_exit 0 "$PROGRAM" list --hint starts --hint-sheet hints.svg
+expect_text out Hints
+expect_text hints.svg 'in each box'
+
 expect_exit 1 "$PROGRAM" list --count 2
 expect_text err 'found only 1 puzzle.'
 
