@@ -28,12 +28,13 @@ pub fn decoys(answer: [Word], group: [Word], edit rng: random.Rng) -> List<Word>
   claim every decoy in result { group.has(decoy) and can_join(decoy, answer) }
   claim result.size <= answer.size
 
-  var found = List<Word>()
+  var chosen = copy answer
   for word in answer {
-    found.push(decoy_for(word, answer + found, group, edit rng) else break)
+    decoy = decoy_for(word, chosen, group, edit rng) else break
+    chosen.push(decoy)
   }
 
-  found
+  chosen.split_off(answer.size)
 }
 
 // Words with the same plain letters go in the group's order. The order that they came in would set

@@ -1,5 +1,3 @@
-import ./helpers { text_of }
-
 fn words_of(entries: Str) -> List<Word> { word_list.parse("Group: {entries}").groups[0].words }
 
 fn spellings(words: [Word]) -> Text { words.map(word => word.spelling).join(", ") }

@@ -1,6 +1,7 @@
 // The sheet's puzzles again, with a hint below each row in place of its writing lines.
 import markup
 import ./boxes
+import ./choice_lines
 import ./grades { Grade }
 import ./hints { Hint }
 import ./page
@@ -17,11 +18,16 @@ fn instructions(grade: Grade, row_hints: [Hint]) -> List<Text> {
   var lines: List<Text> = [
     "{grade.count_in_words()} answers are mingled in each row. An answer may be a phrase.",
     "Read each from left to right, and use every letter once.",
-    "Write a letter in each box. A gap is a space, and + begins a new answer.",
   ]
 
-  if row_hints.any(gives_letters) {
-    lines.push("The first letter of each answer is filled in for you.")
+  if row_hints.any(hint => hint is :choices(_)) {
+    lines.push("The answers are among the choices below the row. Circle them.")
+    if row_hints.any(gives_letters) {
+      lines.push("If a row has boxes, fill them in. Each answer's first letter is given.")
+    }
+  } else {
+    lines.push("Write a letter in each box. A gap is a space, and + begins a new answer.")
+    if row_hints.any(gives_letters) { lines.push("Each answer's first letter is given.") }
   }
 
   lines
@@ -34,6 +40,7 @@ fn slot(caption: Str, row: [Char], hint: Hint, height: Int) -> Html {
   room = height * 93 / 100 - top
   shapes = match hint {
     :blanks(patterns) => boxes.draw(patterns, top, room)
+    :choices(words) => choice_lines.draw(words.map(word => word.spelling), top, room)
   }
 
   caption_size = min(40, page.line_width * 100 / page.widest(caption))

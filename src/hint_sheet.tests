@@ -2,11 +2,18 @@ import ./drawings { Area, Drawing, Shape, printable, read_drawing }
 import ./helpers { set_of, set_with }
 import ./hints { HintKind }
 import ./typed_lists { Entry }
+import ./word_list
 
 const themes: Str = embed "../examples/themes.txt"
 
-fn drawn(set: PuzzleSet, kind: HintKind) -> Drawing {
-  read_drawing(svg(set, hints.make(kind, set)))
+// The hints come from a list of just the set's own words, and any `spare` ones.
+fn hints_for(set: PuzzleSet, kind: HintKind, spare: Str = "") -> List<Hint> {
+  lines = set.puzzles.map(puzzle => "{puzzle.theme}: {puzzle.answer().replace("+", ",")}, {spare}")
+  hints.make(kind, set, word_list.parse(lines.join("\n")))
+}
+
+fn drawn(set: PuzzleSet, kind: HintKind, spare: Str = "") -> Drawing {
+  read_drawing(svg(set, hints_for(set, kind, spare)))
 }
 
 fn is_box(shape: Shape) -> Bool { shape.kind == :rect and shape.fill == "white" }
@@ -42,7 +49,7 @@ test "there's a box for each letter, with spaces, marks and a plus sign between 
   set = set_of("Christmas: mince pie, holly\nMusic: ’cello, hi-fi", :medium)
   kind = each(HintKind.lengths, :starts)
   expect drawn(set, kind).slots.map(slot => read_boxes(slot))
-    == hints.make(kind, set).map(hint => hint.text())
+    == hints_for(set, kind).map(hint => hint.text())
   expect set.puzzles.size == 2
 }
 
@@ -55,7 +62,7 @@ test "the boxes show the printed hint, however the entries were typed" (
   set = set_of("Things: {entries.map(entry => entry.typed()).join(", ")}", grade)
   drawing = drawn(set, :starts)
   expect drawing.slots.map(slot => read_boxes(slot))
-    == hints.make(:starts, set).map(hint => hint.text())
+    == hints_for(set, :starts).map(hint => hint.text())
   expect_tidy(drawing)
 }
 
@@ -89,8 +96,37 @@ test "the instructions explain the hint that's on the page" {
   (grade, count) = each((Grade.easy, "Two"), (Grade.expert, "Three"))
   kind = each(HintKind.all)
   advice = texts(drawn(set_of(themes, grade), kind).frame).join(" ")
-  expect advice.contains("{count} answers are mingled") and advice.contains("in each box")
+  expect advice.contains("{count} answers are mingled")
+  expect advice.contains("in each box") == (kind != :choices)
+  expect advice.contains("Circle") == (kind == :choices)
   expect advice.contains("first letter") == (kind == :starts)
+}
+
+test "a row with no decoy has boxes among the other rows' choices, and both are explained" {
+  text = "Drinks: whisky, stout\nPets: rabbit, hamster, budgie"
+  set = set_of(text, :medium)
+  drawing = read_drawing(svg(set, hints.make(:choices, set, word_list.parse(text))))
+  expect read_boxes(drawing.slots[0]) == "S____ + W_____"
+  expect texts(below_tiles(drawing.slots[1])) == ["BUDGIE", "HAMSTER", "RABBIT"]
+  expect ["Circle", "boxes", "first letter"].all(
+    word => texts(drawing.frame).join(" ").contains(word)
+  )
+  expect_tidy(drawing)
+}
+
+test "the choices are in their printed order, all alike, readable and far enough apart to circle" {
+  set = set_of(themes, each(Grade.all))
+  row_hints = hints.make(:choices, set, word_list.parse(themes))
+  for index, slot in read_drawing(svg(set, row_hints)).slots {
+    shapes = below_tiles(slot).sorted_by(shape => (shape.area.top, shape.area.left))
+    expect shapes.map(shape => shape.text).join(", ") == row_hints[index].text()
+    expect Set.of(shapes.map(shape => (shape.fill, shape.area.height()))).size == 1
+    expect shapes[0].area.height() >= 25
+    for at in 1..shapes.size {
+      (earlier, later) = (shapes[at - 1].area, shapes[at].area)
+      expect later.left >= earlier.right + 30 or later.top >= earlier.bottom + 20
+    }
+  }
 }
 
 // Only a letter may be on top of another shape, and then it's inside its own tile or box.
@@ -117,6 +153,8 @@ fn expect_tidy(drawing: Drawing) {
   }
 }
 
+const long_decoys = "{"W".repeat(30)}, {"M ".repeat(30)}, {"Æ".repeat(30)}"
+
 test "nothing overlaps or leaves the page, for every number of rows and tiles" {
   set_time_limit(120s)
   (grade, kind) = (each(Grade.easy, :hard), each(HintKind.all))
@@ -125,7 +163,7 @@ test "nothing overlaps or leaves the page, for every number of rows and tiles" {
 
     // Up to five rows have the same room each.
     for count in 5..=8 {
-      expect_tidy(drawn(PuzzleSet { ..full, puzzles: full.puzzles[..count] }, kind))
+      expect_tidy(drawn(PuzzleSet { ..full, puzzles: full.puzzles[..count] }, kind, long_decoys))
     }
   }
 }
@@ -137,5 +175,5 @@ test "a heading of wide letters fits, and so do 30 letters with marks between th
   )
   one = set_of("{"MW".repeat(40)}: {words.join(",")}", :hard)
   set = PuzzleSet { ..one, seed: 4_294_967_295, puzzles: List.filled(8, one.puzzles[0]) }
-  expect_tidy(drawn(set, each(HintKind.all)))
+  expect_tidy(drawn(set, each(HintKind.all), each("", long_decoys)))
 }

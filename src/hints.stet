@@ -1,16 +1,19 @@
 // Help for a player who's stuck. Hints are made from finished puzzles, so they can't change them.
+import random
 import ./blanks { Pattern, is_half_blank, is_true_of }
+import ./choices { can_join }
 import ./puzzle_sets { PuzzleSet }
-import ./word_list { Word }
+import ./word_list { Word, WordList }
 
-pub type HintKind = lengths | starts
+pub type HintKind = lengths | starts | choices
 
 // There's a pattern for each of a row's words, in the key's order.
-pub type Hint = | blanks(List<Pattern>)
+pub type Hint = blanks(List<Pattern>) | choices(List<Word>)
 
 pub fn Hint.text(self) -> Text {
   match self {
     :blanks(patterns) => patterns.map(pattern => blanks.text(pattern)).join(" + ")
+    :choices(words) => words.map(word => word.spelling).join(", ")
   }
 }
 
@@ -18,6 +21,7 @@ pub spec fn is_true(hint: Hint, answer: [Word]) -> Bool {
   match hint {
     :blanks(patterns) => patterns.size == answer.size
       and every at, word in answer { is_true_of(patterns[at], word) }
+    :choices(words) => every word in answer { words.has(word) }
   }
 }
 
@@ -25,21 +29,38 @@ pub spec fn keeps_secret(hint: Hint, answer: [Word]) -> Bool {
   match hint {
     :blanks(patterns) => patterns.size == answer.size
       and every at, word in answer { is_half_blank(patterns[at], word) }
+    :choices(words) => any decoy in words { can_join(decoy, answer) }
   }
 }
 
-fn hint_for(answer: [Word], kind: HintKind) -> Hint {
+fn hint_for(answer: [Word], kind: HintKind, group: [Word], edit rng: random.Rng) -> Hint {
   claim is_true(result, answer) and keeps_secret(result, answer)
+
+  // With no decoy the choices would be the answer, so the row gets its starts instead.
+  if kind == :choices {
+    decoys = choices.decoys(answer, group, edit rng)
+    if not decoys.is_empty() {
+      return :choices(choices.alphabetical(answer + decoys, group))
+    }
+  }
 
   :blanks(answer.map(word => blanks.pattern(word, gives_first: kind != :lengths)))
 }
 
-// One hint for each puzzle, in order.
-pub fn make(kind: HintKind, set: PuzzleSet) -> List<Hint> {
+// One hint for each puzzle, in order. The list is the one that the set was made from.
+pub fn make(kind: HintKind, set: PuzzleSet, list: WordList) -> List<Hint> {
   claim result.size == set.puzzles.size
   claim every at, puzzle in set.puzzles {
     is_true(result[at], puzzle.words) and keeps_secret(result[at], puzzle.words)
   }
 
-  set.puzzles.map(puzzle => hint_for(puzzle.words, kind))
+  // The puzzles were drawn from stream 0, so ties among decoys don't echo the choice of words.
+  var rng = random.stream(set.seed, 1), made = List<Hint>()
+  for puzzle in set.puzzles {
+    group = list.groups.first_where(each => each.name == puzzle.theme)
+      else panic("the row's group is listed")
+    made.push(hint_for(puzzle.words, kind, group.words, edit rng))
+  }
+
+  made
 }

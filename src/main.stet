@@ -52,7 +52,7 @@ claim before word_list.parse(text) {
 claim before puzzle_sets.make(list, _) { word_list.parse returned list }
 claim before sheet.svg(set) { puzzle_sets.make returned set }
 claim before key.svg(set) { puzzle_sets.make returned set }
-claim before hints.make(_, set) { puzzle_sets.make returned set }
+claim before hints.make(_, set, list) { puzzle_sets.make(list, _) returned set }
 claim before hint_sheet.svg(set, _) { puzzle_sets.make returned set }
 claim before listing.text(set, _) { puzzle_sets.make returned set }
 
@@ -90,8 +90,7 @@ fn shortage(set: PuzzleSet) -> Text {
     + "A word that's in a group's name isn't used, and nor is a row that spells something rude"
 }
 
-fn make_set(options: Options) -> PuzzleSet {
-  list = read_list(options.list)
+fn make_set(list: WordList, options: Options) -> PuzzleSet {
   set = puzzle_sets.make(list, Request {
     groups: chosen_groups(list, options.group),
     grade: options.grade,
@@ -142,8 +141,9 @@ fn run(options: Options) {
   check_separate(options.sheet, options.key)
   check_hint_sheet_is_separate(options)
 
-  set = make_set(options)
-  row_hints = if options.hint is some(kind) { hints.make(kind, set) } else { [] }
+  list = read_list(options.list)
+  set = make_set(list, options)
+  row_hints = if options.hint is some(kind) { hints.make(kind, set, list) } else { [] }
   if options.sheet is some(file) { save(file, sheet.svg(set)) }
 
   // A link to a new file, or a name on a disk that ignores capitals, only clashes once it exists.

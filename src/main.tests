@@ -346,3 +346,74 @@ test "a hint sheet that can't be written leaves a sheet and a key that match" wi
     expect rows_in("sheet.svg").size == 2 and rows_in("key.svg") == rows_in("sheet.svg")
   })
 }
+
+test "the choices are the answer among the decoys that are nearest in length" with scenarios {
+  birds = "Birds: owl, wren, robin, sparrow, blackbird, yellowhammer\n"
+  with_list(birds + "Fish: cod, hake, trout, salmon, haddock, mackerel\n", () => {
+    expect run_command("list --group Birds --count 1 --seed 1 --hint choices") == CommandResult {
+      stdout: """
+        Two Words in One Line (medium, seed 1)
+
+        1. Birds
+           B S L A P C A R K R B I O R W D
+
+        Hints
+        1. BLACKBIRD, ROBIN, SPARROW, YELLOWHAMMER
+
+        Answers
+        1. BLACKBIRD + SPARROW (hiding score 85)
+
+        """,
+    }
+  })
+}
+
+test "another row's answer can be a decoy, and the order ignores spaces and accents"
+    with scenarios {
+  with_list("Treats: ice lolly, éclair, iced bun, fudge\n", () => {
+    expect run_command("list --seed 1 --hint choices") == CommandResult {
+      stdout: """
+        Two Words in One Line (medium, seed 1)
+
+        1. Treats
+           I C I E C L O E D L B L U N Y
+        2. Treats
+           É F C U D L G A I E R
+
+        Hints
+        1. ÉCLAIR, FUDGE, ICED BUN, ICE LOLLY
+        2. ÉCLAIR, FUDGE, ICED BUN, ICE LOLLY
+
+        Answers
+        1. ICED BUN + ICE LOLLY (hiding score 65)
+        2. ÉCLAIR + FUDGE (hiding score 88)
+
+        """,
+    }
+  })
+}
+
+test "a group that runs out gives fewer decoys, and a row with none gets its starts"
+    with scenarios {
+  with_list("Drinks: whisky, stout\nPets: rabbit, hamster, budgie\n", () => {
+    expect run_command("list --seed 1 --hint choices") == CommandResult {
+      stdout: """
+        Two Words in One Line (medium, seed 1)
+
+        1. Drinks
+           W S H T O I U S K T Y
+        2. Pets
+           B H U A M D S G T E I R E
+
+        Hints
+        1. S____ + W_____
+        2. BUDGIE, HAMSTER, RABBIT
+
+        Answers
+        1. STOUT + WHISKY (hiding score 88)
+        2. HAMSTER + BUDGIE (hiding score 86)
+
+        """,
+    }
+  })
+}

@@ -59,11 +59,11 @@ pub fn caption_size(text: Str) -> Int {
   min(40, line_width * 4 / (3 * unicode.display_width(text)))
 }
 
-// The most room that the text needs in bold Arial, in hundredths of the font size. Unlike the
-// estimate for `caption_size`, it allows for a text that's all wide letters.
+// The most room that the text needs in Arial, bold or not, in hundredths of the font size. Unlike
+// the estimate for `caption_size`, it allows for a text that's all wide letters.
 pub fn widest(text: Str) -> Int {
   text.char_list().sum(character => match character {
-    ' ' | '.' | '-' | 'I' => 34
+    ' ' | '.' | '-' | '\'' | '‘' | '’' => 50
     'M' | 'W' | 'm' | '@' | '%' => 98
     '!'..='~' => 78
     else => 110
