@@ -4,10 +4,27 @@ import ./boxes
 import ./choice_lines
 import ./grades { Grade }
 import ./hints { Hint }
+import ./key { Grid }
 import ./page
 import ./puzzle_sets { PuzzleSet }
 import ./sheet { Question }
-import ./tiles { row_of }
+import ./tiles { Tile, row_of }
+
+const example_row = [
+  Tile { letter: 'S', track: 0 },
+  Tile { letter: 'H', track: 1 },
+  Tile { letter: 'U', track: 0 },
+  Tile { letter: 'A', track: 1 },
+  Tile { letter: 'N', track: 0 },
+  Tile { letter: 'T', track: 1 },
+]
+
+// A small piece of a key, to the right of the instructions.
+fn worked_example() -> Html {
+  caption = key.caption("Example:", ["SUN", "HAT"], 36)
+  row = key.lifted_row(Grid { column_width: 70, level_height: 60 }, example_row, 2)
+  "\n<g transform=\"translate(1540 260)\">\n{caption}{row}</g>"
+}
 
 fn gives_letters(hint: Hint) -> Bool {
   hint is :blanks(patterns) and patterns.any(pattern => pattern.any(cell => cell is :given(_)))
@@ -55,7 +72,7 @@ fn draw(grade: Grade, label: Str, questions: [Question], row_hints: [Hint]) -> T
   }
 
   for index, line in instructions(grade, row_hints) { advice.push(page.advice_line(index, line)) }
-  page.svg(:tall, grade.title(), "{advice}", label, slots)
+  page.svg(:tall, grade.title(), "{advice}{worked_example()}", label, slots)
 }
 
 pub fn svg(set: PuzzleSet, row_hints: [Hint]) -> Text {

@@ -1,4 +1,4 @@
-import ./drawings { Area, Drawing, Shape, printable, read_drawing }
+import ./drawings { Shape, printable, read_drawing }
 import ./helpers { set_of, set_with }
 import ./hints { HintKind }
 import ./typed_lists { Entry }
@@ -6,14 +6,21 @@ import ./word_list
 
 const themes: Str = embed "../examples/themes.txt"
 
+data HintPage { frame: List<Shape>, example: List<Shape>, slots: List<List<Shape>> }
+
+fn read_page(picture: Str) -> HintPage {
+  drawing = read_drawing(picture)
+  HintPage { frame: drawing.frame, example: drawing.slots[0], slots: drawing.slots[1..] }
+}
+
 // The hints come from a list of just the set's own words, and any `spare` ones.
 fn hints_for(set: PuzzleSet, kind: HintKind, spare: Str = "") -> List<Hint> {
   lines = set.puzzles.map(puzzle => "{puzzle.theme}: {puzzle.answer().replace("+", ",")}, {spare}")
   hints.make(kind, set, word_list.parse(lines.join("\n")))
 }
 
-fn drawn(set: PuzzleSet, kind: HintKind, spare: Str = "") -> Drawing {
-  read_drawing(svg(set, hints_for(set, kind, spare)))
+fn drawn(set: PuzzleSet, kind: HintKind, spare: Str = "") -> HintPage {
+  read_page(svg(set, hints_for(set, kind, spare)))
 }
 
 fn is_box(shape: Shape) -> Bool { shape.kind == :rect and shape.fill == "white" }
@@ -105,7 +112,7 @@ test "the instructions explain the hint that's on the page" {
 test "a row with no decoy has boxes among the other rows' choices, and both are explained" {
   text = "Drinks: whisky, stout\nPets: rabbit, hamster, budgie"
   set = set_of(text, :medium)
-  drawing = read_drawing(svg(set, hints.make(:choices, set, word_list.parse(text))))
+  drawing = read_page(svg(set, hints.make(:choices, set, word_list.parse(text))))
   expect read_boxes(drawing.slots[0]) == "S____ + W_____"
   expect texts(below_tiles(drawing.slots[1])) == ["BUDGIE", "HAMSTER", "RABBIT"]
   expect ["Circle", "boxes", "first letter"].all(
@@ -117,7 +124,7 @@ test "a row with no decoy has boxes among the other rows' choices, and both are 
 test "the choices are in their printed order, all alike, readable and far enough apart to circle" {
   set = set_of(themes, each(Grade.all))
   row_hints = hints.make(:choices, set, word_list.parse(themes))
-  for index, slot in read_drawing(svg(set, row_hints)).slots {
+  for index, slot in read_page(svg(set, row_hints)).slots {
     shapes = below_tiles(slot).sorted_by(shape => (shape.area.top, shape.area.left))
     expect shapes.map(shape => shape.text).join(", ") == row_hints[index].text()
     expect Set.of(shapes.map(shape => (shape.fill, shape.area.height()))).size == 1
@@ -126,6 +133,24 @@ test "the choices are in their printed order, all alike, readable and far enough
       (earlier, later) = (shapes[at - 1].area, shapes[at].area)
       expect later.left >= earlier.right + 30 or later.top >= earlier.bottom + 20
     }
+  }
+}
+
+test "the example lifts SUN and HAT from their row, and is the same on every page" {
+  example = drawn(set_of("Pets: cat, dog", :easy), :lengths).example
+  expect drawn(set_of(themes, each(Grade.all)), each(HintKind.all)).example == example
+  expect example[0].text == "Example: SUN + HAT"
+
+  letters = example[1..]
+    .filter(shape => shape.kind == :text)
+    .sorted_by(shape => (shape.area.bottom, shape.area.left))
+  expect texts(letters).join("") == "SUN" + "HAT" + "SHUANT"
+  for at, lifted in letters[..6] {
+    expect lifted.fill == example[0].parts[at / 3].0
+      and lifted.area.bottom == letters[at / 3 * 3].area.bottom
+    expect letters[6..].any(
+      tile => tile.text == lifted.text and tile.area.center_x() == lifted.area.center_x()
+    )
   }
 }
 
@@ -139,10 +164,15 @@ fn expect_apart(shapes: [Shape]) {
   }
 }
 
-fn expect_tidy(drawing: Drawing) {
+fn expect_tidy(drawing: HintPage) {
   rule = drawing.frame[drawing.frame.size - 2]
   label = drawing.frame[drawing.frame.size - 1]
   bands = [copy drawing.frame[..drawing.frame.size - 2], [rule]] + drawing.slots + [[label]]
+  for shape in drawing.example {
+    expect printable.encloses(shape.area) and shape.area.bottom < rule.area.top
+    expect not drawing.frame.any(other => other.area.overlaps(shape.area))
+  }
+
   var bottom = 0
   for band in bands {
     expect band

@@ -43,15 +43,14 @@ fn bead(grid: Grid, letter: Char, column: Int, track: Int, row_top: Int) -> Html
     """
 }
 
-fn caption(number: Int, puzzle: Puzzle) -> Html {
-  heading = "{number}. {puzzle.theme}:"
+// A heading, and then each word in its track's color.
+pub fn caption(heading: Str, spellings: [Text], size: Int) -> Html {
   var words = List<Html>()
-  for track, word in puzzle.words {
+  for track, spelling in spellings {
     joiner = if track == 0 { " " } else { " + " }
-    words.push("{joiner}<tspan fill=\"{track_paints[track].edge}\">{word.spelling}</tspan>")
+    words.push("{joiner}<tspan fill=\"{track_paints[track].edge}\">{spelling}</tspan>")
   }
 
-  size = page.caption_size("{heading} {puzzle.answer()}")
   """
     <text y="40" font-size="{size}" font-weight="bold" fill="{page.ink}">{heading}{words}</text>
 
@@ -80,7 +79,10 @@ fn slot(number: Int, puzzle: Puzzle, height: Int) -> Html {
     level_height: (height * 92 / 100 - page.caption_height) / (puzzle.words.size + 1),
   }
 
-  "{caption(number, puzzle)}{lifted_row(grid, puzzle.tiles, puzzle.words.size)}"
+  heading = "{number}. {puzzle.theme}:"
+  size = page.caption_size("{heading} {puzzle.answer()}")
+  spellings = puzzle.words.map(word => word.spelling)
+  "{caption(heading, spellings, size)}{lifted_row(grid, puzzle.tiles, puzzle.words.size)}"
 }
 
 pub fn svg(set: PuzzleSet) -> Text {

@@ -317,7 +317,7 @@ test "the hint sheet has the printed rows and hints, with no other page and no s
   with_list(short_list, () => {
     printed = run_command("list --hint starts --hint-sheet hints.svg").stdout.lines()
     picture = scenarios.read_file("hints.svg") else panic("the page wasn't saved")
-    slots = read_drawing(picture).slots
+    slots = read_drawing(picture).slots[1..]  // The example comes first.
     expect slots.size == 2
     for at, shapes in slots {
       (heading, row, hint) = (printed[2 + 2 * at], printed[3 + 2 * at], printed[8 + at][3..])
