@@ -26,8 +26,13 @@ pub spec fn is_half_blank(pattern: [Cell], word: Word) -> Bool {
 pub fn pattern(word: Word, gives_first: Bool) -> Pattern {
   claim is_true_of(result, word) and is_half_blank(result, word)
 
+  spelling = word.spelling.char_list()
   var cells = Pattern(), gives_next = gives_first
-  for character in word.spelling.char_list() {
+  for at, character in spelling {
+    // All but one of the letters so far are blank, or all of them if one is still to be given.
+    invariant cells.count(cell => cell == :blank) + Int(not gives_next)
+      >= spelling[..at].filter(each => not is_mark(each)).size
+
     if has_no_tile(character) {
       cells.push(:mark(character))
     } else {

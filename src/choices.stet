@@ -27,6 +27,8 @@ fn decoy_for(word: Word, chosen: [Word], group: [Word], edit rng: random.Rng) ->
 pub fn decoys(answer: [Word], group: [Word], edit rng: random.Rng) -> List<Word> {
   claim every decoy in result { group.has(decoy) and can_join(decoy, answer) }
   claim result.size <= answer.size
+  claim result.is_empty()
+    == (answer.is_empty() or every other in group { not can_join(other, answer) })
 
   var chosen = copy answer
   for word in answer {

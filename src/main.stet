@@ -56,6 +56,11 @@ claim before hints.make(_, set, list) { puzzle_sets.make(list, _) returned set }
 claim before hint_sheet.svg(set, _) { puzzle_sets.make returned set }
 claim before listing.text(set, _) { puzzle_sets.make returned set }
 
+// The hints are made once, after the puzzles, and the same ones are drawn and printed.
+claim before hints.make(_, _, _) { not hints.make called }
+claim before hint_sheet.svg(_, row_hints) { hints.make returned row_hints }
+claim before listing.text(_, row_hints) { row_hints.is_empty() or hints.make returned row_hints }
+
 // The only way that a file is changed is by `save`, and only `run` calls that.
 claim never uses files except [files.read, save]
 claim never uses save except [run]
