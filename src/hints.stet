@@ -35,6 +35,14 @@ pub spec fn keeps_secret(hint: Hint, answer: [Word]) -> Bool {
 
 fn hint_for(answer: [Word], kind: HintKind, group: [Word], edit rng: random.Rng) -> Hint {
   claim is_true(result, answer) and keeps_secret(result, answer)
+  claim if result is :choices(words) {
+    every word in words {
+      answer.has(word) or (group.has(word) and can_join(word, answer))
+    }
+  }
+
+  claim (result is :choices(_))
+    == (kind == :choices and not answer.is_empty() and any word in group { can_join(word, answer) })
 
   // With no decoy the choices would be the answer, so the row gets its starts instead.
   if kind == :choices {
