@@ -24,10 +24,13 @@ printf 'qj\nxz\n' >> longer
 "$PROGRAM" longer --group Odd --seed 1 2>&1 | grep -q 'found no puzzles'
 
 check_grade() {
-  "$PROGRAM" list --grade "$1" --count 8 --seed 1 --sheet "$1.svg" --key "$1-key.svg" > "$1.txt"
+  "$PROGRAM" list --grade "$1" --count 8 --seed 1 --sheet "$1.svg" --key "$1-key.svg" \
+    --hint choices --hint-sheet "$1-hints.svg" > "$1.txt"
   test "$(grep -c 'hiding score' "$1.txt")" = 8
   test "$(grep -c '<g ' "$1.svg")" = 8
   test "$(grep -c '<g ' "$1-key.svg")" = 8
+  test "$(grep -c '^[1-8]\. [A-Z]*\(, [A-Z]*\)\{3,5\}$' "$1.txt")" = 8
+  test "$(grep -c '<g ' "$1-hints.svg")" = 9  # One is the example.
 }
 
 checks=
