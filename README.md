@@ -26,6 +26,27 @@ that's at the foot of an earlier page, with the same list, options and version o
 has up to 6 puzzles, or exactly `--count` (1 to 8). `--group` can be repeated, and without it every
 group is used.
 
+## Hints
+
+One run can give you the plain sheet, the same puzzles with hints, and one key for both:
+
+    tmp/main examples/themes.txt --hint starts --sheet tmp/sheet.svg --hint-sheet tmp/hints.svg --key tmp/key.svg
+
+| `--hint` | The hint for MINCE PIE + HOLLY |
+|-|-|
+| lengths | `_____ ___ + _____` |
+| starts | `M____ ___ + H____` |
+| choices | `CAROL, HOLLY, MINCE PIE, REINDEER` |
+
+`--hint` prints a section of hints before the answers, for you to read aloud. `--hint-sheet` needs it,
+and saves a page with a worked example at the top, and below each row a box for each letter, or the
+choices to circle. The puzzles, the plain sheet and the key are the same with hints as without.
+
+For `choices`, each word in turn gets a decoy from the row's group: the unused word that's nearest to
+it in length, with ties drawn by the seed. Another row's answer may be a decoy, but an entry of over
+30 letters may not. If the group runs out there are fewer decoys, and a row with none gets `starts`.
+Choices are in alphabetical order, ignoring spaces, marks and accents, and then in the group's order.
+
 ## Your list
 
     # A name with a colon begins a group.
@@ -39,7 +60,8 @@ that includes a word processor's ‘, ’, ʼ, en dash (–) and hyphens (U+2010
 the marks that you typed, and entries that differ only in those are one word.
 
 All that's before a line's first colon is a group's name. So begin each group on a new line, and leave
-the colon out of an entry such as "Mission: Impossible".
+the colon out of an entry such as "Mission: Impossible". Names that differ only in capitals, or in the
+kind of apostrophe or hyphen, are one group, so `--group "Children's games"` finds Children’s games.
 
 The search has no time limit, and a list of many thousands of words can be slow. Beside such a list, a
 group of long words can take a minute, or over a quarter of an hour.
@@ -109,21 +131,36 @@ The numbers in the table of grades, the scores and the options are only tested. 
 are found at all. The choice of words isn't exhaustive, so if few of a group's words go together,
 another seed may find more.
 
+**Proved of every hint:**
+- It's true. Blanks follow the key's words in order, with a blank or the right letter for each letter,
+  and each space and mark in its place. Choices include every word of the answer.
+- It doesn't give the answer away. At least half of each word's letters are blank, or the choices
+  include a decoy, whose letters differ from those of each of the answer's words.
+- Once a row's group has been found, its decoys come from that group and have at most 30 letters, and
+  it's only refused the choices that you asked for if the group has no decoy to give.
+
+Finding the row's group, taking the nearest decoy, the number of decoys, the order of the choices, and
+which kind of hint shows a first letter are only tested.
+
 **Proved of every page:**
 - No word is woven twice on it.
 - No heading has the letters of any row's word side by side, whatever their accents. Reducing
   headings and words to plain letters is only tested.
 - The sheet depends only on the grade, the seed, the headings and the rows, and not on the words or
-  on which tile belongs to which.
-- A run makes one set of puzzles, and the sheet, the key and the printed text are all made from it.
+  on which tile belongs to which. The hint sheet depends only on those and the hints.
+- A run makes one set of puzzles, and both sheets, the key and the printed text are all made from it.
+  Hints are made once, from the finished set, and the plain sheet and the key are drawn without them.
+  That `--hint` has no part in choosing the puzzles is only tested.
 - The spaces that are set aside for the rows are on the paper and don't overlap, and a row's columns
   fit between the margins.
 
-What's drawn or printed is only tested, by reading it back: that it shows the right rows and answers,
-that each page goes to its own file, and that a tile in the key has its track's color. For every
-number of rows, words and tiles, a test checks that each shape is on the paper and clear of the other
-rows. Widths of text are estimates, so a very long caption that's mostly M and W could overrun.
+What's drawn or printed is only tested, by reading it back: that it shows the right rows, hints and
+answers, that each page goes to its own file, and that a tile in the key has its track's color. For
+every number of rows, words and tiles, a test checks that each shape is on the paper and clear of the
+other rows. Widths of text are estimates, so on the plain sheet and the key, a very long caption
+that's mostly M and W could overrun. The hint sheet allows for wide letters in Arial, and shrinks a
+long hint to fit.
 
-**Checked on each run:** the list, the sheet and the key are separate files. It's proved that no file
-is saved before it's been compared with the list, but another program could still move a file after
-that.
+**Checked on each run:** the list, both sheets and the key are separate files. It's proved that no
+file is saved before it's been compared with the list, but another program could still move a file
+after that.
