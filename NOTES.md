@@ -1,11 +1,9 @@
 # Notes
 
 ## Open questions
-- **Should SUN and HAT be kept off a sheet that has hints?** They aren't, since hints may not change
-  the puzzles and the example is always the same. So if your list has both in one group, a row can
-  turn out to be the worked example.
-- **Should a word that's in a heading be a decoy?** It can be, as TEA can under "Afternoon tea", since
-  it's in the row's group. A player who knows that such a word is never woven can rule it out.
+- **Should a title keep its own words out of the puzzles?** It does, although the ticket says that
+  everything else stays as it is. "Holly's Birthday" above a row that hides HOLLY would give an answer
+  away, and rule 6 comes first. So a seed gives other puzzles with such a title, or too few.
 
 ## Rules that always hold
 1. Every letter in a row belongs to exactly one of its words, and no word is missing a letter.
@@ -20,6 +18,8 @@
 10. Every hint is true, and none gives the answer away: either at least half of each word's letters
     stay blank, or the choices include a decoy.
 11. Asking for hints never changes the puzzles, the plain sheet or the key.
+12. The sheet, the hint sheet, the key and the printed text of one run all have the same title.
+13. A title never leaves the page, covers anything else, or stops a page from opening.
 
 ## Other rules
 - A second answer is any number of listed words, from any groups, even the same word twice. So if the
@@ -30,6 +30,15 @@
   group that the run draws on. That keeps SEAL from "Sea life", and TABLE from a sheet that may have
   "Vegetables". Such a word still counts as a second answer. Wording that's on every sheet, such as
   "Two Words in One Line", tells the reader nothing, so TWO and LINE can be answers.
+- My own title gives a word away just as a group's name does, so "Friday Club" rules out DAY. The
+  puzzles are those that the seed gives with no title, unless the title has one of their answers.
+  Only then are they made again, without any of the title's words.
+- A title's 60 characters are counted as a reader sees them, so a letter with its accents is one, and
+  so is an emoji or a flag. The key's ": Key" isn't counted.
+- The invisible marks that change the direction of text count as control characters in a title. So do
+  bytes that aren't UTF-8, and U+FFFE and U+FFFF, which no SVG file may have.
+- A title may begin with a dash, and isn't checked for rude words.
+- A title also shrinks, and moves up, to make room for accents that are piled on one letter.
 - The grades are the four in README.md.
 - All that's before a line's first colon is a group's name. So "Mission: Impossible" begins a group,
   and so does "apple, bread, Animals:", with no warning.
@@ -58,3 +67,6 @@
 - Choices are sorted by their plain letters, so Ø counts as O and Æ as AE there too. The ʻokina comes
   before A, and other alphabets come after Z, in Unicode's order.
 - The hint sheet's instructions count "answers" and not "words", since an entry may be a phrase.
+- The hint sheet's example is always SUN + HAT, even if a row has the same answer.
+- A word that's in a heading or the title can be a decoy among the choices, as TEA can under
+  "Afternoon tea".
