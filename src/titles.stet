@@ -1,0 +1,25 @@
+// A title of the leader's own, and how it's read from what she typed.
+import unicode
+
+const max_characters = 60
+
+pub type Title { pub readonly text: Text }
+
+pub table Problem | message: Str {
+  empty           | "can't be empty"
+  too_long        | "can't have over 60 characters"
+  unprintable     | "can't have a control character, or anything else that isn't text"
+}
+
+// An SVG file can't hold U+FFFE or U+FFFF, so the pages wouldn't match the printed text.
+fn is_unprintable(character: Char) -> Bool {
+  character.is_unsafe_to_print() or character is '\u{fffe}' | '\u{ffff}'
+}
+
+pub fn parse(typed: Str) -> Title {
+  text = unicode.words(typed).join(" ")
+  if text.is_empty() { fail Problem.empty }
+  if text.char_list().any(is_unprintable) { fail Problem.unprintable }
+  if unicode.grapheme_count(text) > max_characters { fail Problem.too_long }
+  Title { text }
+}
