@@ -34,7 +34,8 @@
   puzzles are those that the seed gives with no title, unless the title has one of their answers.
   Only then are they made again, without any of the title's words.
 - A title's 60 characters are counted as a reader sees them, so a letter with its accents is one, and
-  so is an emoji or a flag. The key's ": Key" isn't counted.
+  so is an emoji or a flag. But in a pile of ten or more accents on one letter, each counts. The
+  key's ": Key" isn't counted.
 - The invisible marks that change the direction of text count as control characters in a title. So do
   bytes that aren't UTF-8, and U+FFFE and U+FFFF, which no SVG file may have.
 - A title may begin with a dash, and isn't checked for rude words.

@@ -2,6 +2,7 @@
 // Lengths are in tenths of a millimeter.
 import markup
 import unicode
+import ./title_line
 
 const page_width = 2100
 const page_height = 2970
@@ -106,13 +107,14 @@ pub fn svg(header: Header, title: Str, advice: Html, label: Str, slots: [Html]) 
     placed.push("<g transform=\"translate({margin} {top})\">\n{slot}</g>\n")
   }
 
+  fit = title_line.fit(title)
   picture: Html = """
     <svg xmlns="http://www.w3.org/2000/svg" width="210mm" height="297mm"
       viewBox="0 0 {page_width} {page_height}" font-family="Arial, Helvetica, sans-serif">
     <title>{title}</title>
     {print_style}
     <rect width="{page_width}" height="{page_height}" fill="white"/>
-    <text x="{margin}" y="240" font-size="104" font-weight="bold" font-family="Georgia, serif"
+    <text x="{margin}" y="{fit.baseline}" font-size="{fit.size}" font-weight="bold" font-family="Georgia, serif"
       fill="{ink}">{title}</text>
     {advice}
     <rect x="{margin}" y="{header.rule_top}" width="{line_width}" height="4" fill="{ink}"/>

@@ -16,10 +16,18 @@ fn is_unprintable(character: Char) -> Bool {
   character.is_unsafe_to_print() or character is '\u{fffe}' | '\u{ffff}'
 }
 
+// Counts as a reader would. The longest emoji is made of ten characters, so anything longer is a
+// pile of them, and each one counts.
+fn length(text: Str) -> Int {
+  unicode.graphemes(text)
+    .map(seen => seen.char_count())
+    .sum(parts => if parts > 10 { parts } else { 1 })
+}
+
 pub fn parse(typed: Str) -> Title {
   text = unicode.words(typed).join(" ")
   if text.is_empty() { fail Problem.empty }
   if text.char_list().any(is_unprintable) { fail Problem.unprintable }
-  if unicode.grapheme_count(text) > max_characters { fail Problem.too_long }
+  if length(text) > max_characters { fail Problem.too_long }
   Title { text }
 }

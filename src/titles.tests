@@ -56,6 +56,11 @@ test "a title has up to 60 characters, once its white space has been tidied" {
   expect parse("{sign.repeat(59)} {sign}") fails :too_long
 }
 
+test "a pile of accents on one letter doesn't count as one character" {
+  expect parse("Q{"\u{30d}".repeat(59)}").text.char_count() == 60
+  expect parse("Q{"\u{30d}\u{31c}".repeat(each(30, 100))}") fails :too_long
+}
+
 test "every control character that isn't white space is refused, wherever it is" {
   for code in 0..0xa0 {
     if code is 0x9..=0xd | 0x20..=0x7e | 0x85 { continue }
