@@ -32,8 +32,9 @@ pub data Shape {
   parts: List<(Text, Text)>,
 }
 
-// `frame` has the shapes that are in no slot, apart from the white background.
-pub data Drawing { frame: List<Shape>, slots: List<List<Shape>> }
+// `name` is for a browser's tab. `frame` has the shapes that are in no slot, apart from the white
+// background.
+pub data Drawing { name: Text, frame: List<Shape>, slots: List<List<Shape>> }
 
 data Tag { name: Text, attributes: Map<Text, Text> }
 
@@ -129,20 +130,28 @@ fn Tag.offset(self) -> (Int, Int) {
   (x, y)
 }
 
+fn unescaped(text: Str) -> Text {
+  bare =
+    text.replace("&#39;", "'").replace("&quot;", "\"").replace("&lt;", "<").replace("&gt;", ">")
+  expect bare.count("&") == bare.count("&amp;") and not text.has('>')
+  bare.replace("&amp;", "&")
+}
+
 pub fn read_drawing(svg: Str) -> Drawing {
   tags = svg.split('<').list()[1..].map(piece => {
     (source, some(after)) = piece.cut('>') else panic("a tag isn't closed")
-    (parse_tag(source), after.replace("&#39;", "'"))
+    (parse_tag(source), unescaped(after))
   })
 
   root = tags[0].0
   expect (root.get("width"), root.get("height")) == ("210mm", "297mm")
   expect root.get("viewBox") == "0 0 2100 2970" and tags.last()?.0.name == "/svg"
 
-  var drawing = Drawing { frame: [], slots: [] }, offset: (Int, Int)? = none
-  for at, (tag, _) in tags {
+  var drawing = Drawing { name: "", frame: [], slots: [] }, offset: (Int, Int)? = none
+  for at, (tag, after) in tags {
     match tag.name {
-      "svg" | "/svg" | "title" | "/title" | "style" | "/style" | "tspan" | "/tspan" | "/text" => {}
+      "title" => drawing.name = after
+      "svg" | "/svg" | "/title" | "style" | "/style" | "tspan" | "/tspan" | "/text" => {}
       "g" if offset is none => {
         offset = tag.offset()
         drawing.slots.push([])

@@ -64,7 +64,7 @@ fn slot(caption: Str, row: [Char], hint: Hint, height: Int) -> Html {
   "{sheet.captioned_row(caption, caption_size, row, tile_height)}{shapes}"
 }
 
-fn draw(grade: Grade, label: Str, questions: [Question], row_hints: [Hint]) -> Text {
+fn draw(grade: Grade, title: Str, label: Str, questions: [Question], row_hints: [Hint]) -> Text {
   height = page.slot_height(:tall, questions.size)
   var slots = List<Html>(), advice = List<Html>()
   for index, question in questions {
@@ -72,19 +72,19 @@ fn draw(grade: Grade, label: Str, questions: [Question], row_hints: [Hint]) -> T
   }
 
   for index, line in instructions(grade, row_hints) { advice.push(page.advice_line(index, line)) }
-  page.svg(:tall, grade.title(), "{advice}{worked_example()}", label, slots)
+  page.svg(:tall, title, "{advice}{worked_example()}", label, slots)
 }
 
 pub fn svg(set: PuzzleSet, row_hints: [Hint]) -> Text {
   require row_hints.size == set.puzzles.size
 
-  draw(set.grade, set.label(), sheet.questions_of(set), row_hints)
+  draw(set.grade, set.title(), set.label(), sheet.questions_of(set), row_hints)
 }
 
-// Sets with the same headings, rows and hints get the very same page, whatever their words and
-// tracks are.
+// Sets with the same title, headings, rows and hints get the very same page, whatever their words
+// and tracks are.
 pub proof fn shows_only_hints(one: PuzzleSet, other: PuzzleSet, row_hints: [Hint]) {
-  require one.grade == other.grade, one.seed == other.seed
+  require one.grade == other.grade, one.seed == other.seed, one.title() == other.title()
   require one.puzzles.size == other.puzzles.size, row_hints.size == one.puzzles.size
   require every at, puzzle in one.puzzles {
     puzzle.theme == other.puzzles[at].theme

@@ -91,5 +91,5 @@ pub fn svg(set: PuzzleSet) -> Text {
   for index, puzzle in set.puzzles { slots.push(slot(index + 1, puzzle, height)) }
 
   advice = "Each word is lifted onto its own track. Matching letters can sometimes trade places."
-  page.svg(:short, "{set.grade.title()}: Key", page.advice_line(0, advice), set.label(), slots)
+  page.svg(:short, "{set.title()}: Key", page.advice_line(0, advice), set.label(), slots)
 }

@@ -17,5 +17,5 @@ pub fn text(set: PuzzleSet, row_hints: [Hint] = []) -> Text {
     answers.add("{index + 1}. {puzzle.answer()} (hiding score {puzzle.score()})\n")
   }
 
-  "{set.grade.title()} ({set.label()})\n\n{rows}\n{hint_section(row_hints)}Answers\n{answers}"
+  "{set.title()} ({set.label()})\n\n{rows}\n{hint_section(row_hints)}Answers\n{answers}"
 }

@@ -10,6 +10,7 @@ import ./listing
 import ./puzzle_sets { PuzzleSet, Request }
 import ./puzzles
 import ./sheet
+import ./titles { Title }
 import ./word_list { Group, WordList }
 
 const usual_count = 6
@@ -26,6 +27,7 @@ data Options {
   group: List<Text>,       // only weave words from this group
   count: Count?,           // how many puzzles, from 1 to 8 (default: up to 6)
   seed: u32?,              // make the same puzzles as an earlier run
+  title: cli.AnyText?,     // head the pages with your own title, of up to 60 characters
   hint: HintKind?,         // print a hint for each row
   sheet: cli.File?,        // save the puzzles here, as SVG
   key: cli.File?,          // save their answers here, as SVG
@@ -37,6 +39,7 @@ Options is cli.Cli {
   grade as "--grade",
   group as "--group NAME",
   count as "-n --count",
+  title as "--title TEXT",
   hint as "--hint KIND"
 }
 
@@ -64,6 +67,11 @@ claim before listing.text(_, row_hints) { row_hints.is_empty() or hints.make ret
 // The only way that a file is changed is by `save`, and only `run` calls that.
 claim never uses files except [files.read, save]
 claim never uses save except [run]
+
+fn read_title(option: cli.AnyText?) -> Title? {
+  typed = try option
+  titles.parse(typed.text()) catch problem { fail Failure.bad_input("--title {problem.message}") }
+}
 
 fn read_list(file: cli.File) -> WordList {
   text = io.read_text(file.path()) catch e { fail Failure.bad_input("{e}") }
@@ -95,12 +103,13 @@ fn shortage(set: PuzzleSet) -> Text {
     + "A word that's in a group's name isn't used, and nor is a row that spells something rude"
 }
 
-fn make_set(list: WordList, options: Options) -> PuzzleSet {
+fn make_set(list: WordList, own_title: Title?, options: Options) -> PuzzleSet {
   set = puzzle_sets.make(list, Request {
     groups: chosen_groups(list, options.group),
     grade: options.grade,
     count: options.count else usual_count,
     seed: options.seed else u32(Random.below(fresh_seeds)),
+    own_title,
   })
 
   if set.puzzles.size < (options.count else 1) { fail Failure.too_few(shortage(set)) }
@@ -140,6 +149,7 @@ fn run(options: Options) {
     any check_separate(one, other) returned _ { one == options.list and other == file }
   }
 
+  own_title = read_title(options.title)
   check_separate(options.list, options.sheet)
   check_separate(options.list, options.key)
   check_separate(options.list, options.hint_sheet)
@@ -147,7 +157,7 @@ fn run(options: Options) {
   check_hint_sheet_is_separate(options)
 
   list = read_list(options.list)
-  set = make_set(list, options)
+  set = make_set(list, own_title, options)
   row_hints = if options.hint is some(kind) { hints.make(kind, set, list) } else { [] }
   if options.sheet is some(file) { save(file, sheet.svg(set)) }
 

@@ -5,6 +5,7 @@ import ./headings { gives_away, is_secret }
 import ./puzzles { Puzzle, letters_of }
 import ./separation { is_only_answer }
 import ./tiles { row_of }
+import ./titles { Title }
 import ./word_list { Group, Letters, WordList }
 
 // A word is tried with this many others before it's set aside.
@@ -13,8 +14,17 @@ const partners_to_try = 12
 // An early choice can strand the last words of a short list, so a set that falls short starts over.
 const attempts = 10
 
-pub data Request { groups: List<Group>, grade: Grade, count: Size, seed: u32 }
-pub data PuzzleSet { grade: Grade, seed: u32, puzzles: List<Puzzle> }
+pub data Request {
+  groups: List<Group>,
+  grade: Grade,
+  count: Size,
+  seed: u32,
+  own_title: Title? = none,
+}
+
+pub data PuzzleSet { grade: Grade, seed: u32, own_title: Title?, puzzles: List<Puzzle> }
+
+pub fn PuzzleSet.title(self) -> Text { @own_title?.text else @grade.title() }
 
 // This is on every page, so that a key can be matched to its sheet, and the set made again.
 pub fn PuzzleSet.label(self) -> Text { "{@grade.name}, seed {@seed}" }
@@ -174,5 +184,10 @@ pub fn make(list: WordList, request: Request) -> PuzzleSet {
     any group in request.groups { is_from(puzzle, group) }
   }
 
-  PuzzleSet { grade: request.grade, seed: request.seed, puzzles: best }
+  PuzzleSet {
+    grade: request.grade,
+    seed: request.seed,
+    own_title: request.own_title,
+    puzzles: best,
+  }
 }

@@ -52,7 +52,7 @@ fn slot(caption: Str, row: [Char], word_count: Size, height: Int) -> Html {
   "{captioned_row(caption, page.caption_size(caption), row, tile_height)}{lines}"
 }
 
-fn draw(grade: Grade, label: Str, questions: [Question]) -> Text {
+fn draw(grade: Grade, title: Str, label: Str, questions: [Question]) -> Text {
   height = page.slot_height(:short, questions.size)
   var slots = List<Html>()
   for index, question in questions {
@@ -61,15 +61,16 @@ fn draw(grade: Grade, label: Str, questions: [Question]) -> Text {
 
   advice = "{grade.count_in_words()} words are mingled in each row. "
     + "Read each from left to right, and use every letter once."
-  page.svg(:short, grade.title(), page.advice_line(0, advice), label, slots)
+  page.svg(:short, title, page.advice_line(0, advice), label, slots)
 }
 
-pub fn svg(set: PuzzleSet) -> Text { draw(set.grade, set.label(), questions_of(set)) }
+pub fn svg(set: PuzzleSet) -> Text { draw(set.grade, set.title(), set.label(), questions_of(set)) }
 
-// Sets with the same headings and rows get the very same sheet, whatever their words and tracks
-// are.
+// Sets with the same title, headings and rows get the very same sheet, whatever their words and
+// tracks are.
 pub proof fn shows_no_answer(one: PuzzleSet, other: PuzzleSet) {
-  require one.grade == other.grade, one.seed == other.seed, one.puzzles.size == other.puzzles.size
+  require one.grade == other.grade, one.seed == other.seed, one.title() == other.title()
+  require one.puzzles.size == other.puzzles.size
   require every at, puzzle in one.puzzles {
     puzzle.theme == other.puzzles[at].theme
       and row_of(puzzle.tiles) == row_of(other.puzzles[at].tiles)

@@ -58,6 +58,15 @@ expect_exit 0 "$PROGRAM" list --hint starts --hint-sheet hints.svg
 expect_text out Hints
 expect_text hints.svg 'in each box'
 
+expect_exit 0 "$PROGRAM" list --title ' Q&A  <2>' --seed 1 --key key.svg
+expect_text out 'Q&A <2> (medium, seed 1)'
+expect_text key.svg '<title>Q&amp;A &lt;2&gt;: Key</title>'
+
+# This é isn't UTF-8.
+expect_exit 2 "$PROGRAM" list --title "$(printf 'Caf\351')" --sheet unsaved.svg
+expect_text err --title
+test ! -e unsaved.svg
+
 expect_exit 1 "$PROGRAM" list --count 2
 expect_text err 'found only 1 puzzle.'
 
