@@ -1,5 +1,5 @@
 // The sheet prints each row's group above it, so a word that's in a group's name would be given
-// away.
+// away. So would one that's in the leader's own title.
 import ./reading { contains, has_run, plain }
 import ./word_list { Group, Letters }
 
@@ -35,5 +35,30 @@ pub fn without_giveaways(groups: [Group]) -> List<Group> {
       letters = plain(word.letters)
       not names.any(name => contains(name, letters))
     }),
+  })
+}
+
+pub fn is_in_title(word: [Char], title: Str) -> Bool {
+  claim result == gives_away(title, word)
+
+  contains(name_letters(title), plain(word))
+}
+
+// The same groups, with just the words that the title doesn't give away.
+pub fn without_words_in(title: Str, groups: [Group]) -> List<Group> {
+  claim result.size == groups.size
+  claim every at, group in result {
+    group.name == groups[at].name
+      and (every word in group.words {
+        groups[at].words.has(word) and not gives_away(title, word.letters)
+      })
+      and every word in groups[at].words {
+        if not gives_away(title, word.letters) { group.words.has(word) }
+      }
+  }
+
+  groups.map(group => Group {
+    name: group.name,
+    words: group.words.filter(word => not is_in_title(word.letters, title)),
   })
 }

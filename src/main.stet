@@ -97,10 +97,11 @@ fn shortage(set: PuzzleSet) -> Text {
     "only {set.puzzles.size.with_noun("puzzle", "puzzles")}"
   }
 
+  places = if set.own_title is none { "a group's name" } else { "a group's name or your title" }
   "found {found}. Each {set.grade.name} one takes {set.grade.word_count} unused words of similar "
     + "length from one group, with at most {puzzles.max_tiles} letters in all and no second answer. "
     + "Words that begin or end alike may need an easier grade. "
-    + "A word that's in a group's name isn't used, and nor is a row that spells something rude"
+    + "A word that's in {places} isn't used, and nor is a row that spells something rude"
 }
 
 fn make_set(list: WordList, own_title: Title?, options: Options) -> PuzzleSet {

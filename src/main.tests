@@ -536,3 +536,37 @@ test "each page and its tab have the printed title, and nothing else changes" wi
     }
   })
 }
+
+test "a word that's in my title isn't woven, whatever its capitals, accents and marks"
+    with scenarios {
+  title = each("Holly's Birthday", "HÖLLY", "Hollywood night", "Mince-pies & sherry")
+  with_list(christmas, () => {
+    outcome = run_titled(title, every_page)
+    expect outcome.exit_code == 1 and scenarios.read_file("sheet.svg") is none
+    expect outcome.stderr.contains("A word that's in a group's name or your title isn't used")
+  })
+}
+
+test "a title changes a seed's puzzles only if it has one of their answers" with scenarios {
+  with_list(garden_birds, () => {
+    var kept = 0
+    for seed in 1..=12 {
+      usual = run_command("list -n 1 --seed {seed}").stdout.trim_prefix("Two Words in One Line")
+      titled = run_titled("Robin's Party", "-n 1 --seed {seed}")
+      expect titled.exit_code == 0 and not titled.stdout.contains("ROBIN")
+      if usual.contains("ROBIN") { continue }
+      expect titled.stdout == "Robin's Party{usual}"
+      kept += 1
+    }
+
+    expect 0 < kept < 12
+  })
+}
+
+test "a word that's in my title is still a second answer, and can be a decoy" with scenarios {
+  with_list("Fish: catfish, salmon\nPets: cat\nFoods: fish\nBirds: owl, wren, robin", () => {
+    expect run_titled("Cat show", "--group Fish").exit_code == 1
+    expect run_titled("Robin's Party", "--group Birds --hint choices").stdout
+      .contains("1. OWL, ROBIN, WREN\n")
+  })
+}

@@ -1,7 +1,7 @@
 // Chooses which words go together, to make the puzzles for one sheet.
 import random
 import ./grades { Grade }
-import ./headings { gives_away, is_secret }
+import ./headings { gives_away, is_in_title, is_secret }
 import ./puzzles { Puzzle, letters_of }
 import ./separation { is_only_answer }
 import ./tiles { row_of }
@@ -145,6 +145,37 @@ fn attempt(request: Request, listed: [Letters], edit rng: random.Rng) -> List<Pu
   found
 }
 
+fn best_attempt(request: Request, listed: [Letters]) -> List<Puzzle> {
+  claim all_suit(result, request, listed) and result.size <= request.count
+  claim has_no_word_twice(result)
+
+  var rng = random.new(request.seed), best = List<Puzzle>()
+  for _ in 0..attempts {
+    invariant all_suit(best, request, listed)
+
+    found = attempt(request, listed, edit rng)
+    if found.size > best.size { best = found }
+    if best.size == request.count { break }
+  }
+
+  best
+}
+
+// A title only changes the puzzles if it would give one of their answers away.
+fn puzzles_to_suit_title(request: Request, listed: [Letters]) -> List<Puzzle> {
+  claim all_suit(result, request, listed) and result.size <= request.count
+  claim has_no_word_twice(result)
+
+  usual = best_attempt(request, listed)
+  title = request.own_title else return usual
+  is_spoiled = usual.any(puzzle => puzzle.words.any(word => is_in_title(word.letters, title.text)))
+  if not is_spoiled { return usual }
+  best_attempt(
+    Request { ..request, groups: headings.without_words_in(title.text, request.groups) },
+    listed,
+  )
+}
+
 // The set has fewer puzzles than were asked for, or none, if that's all that could be found.
 pub fn make(list: WordList, request: Request) -> PuzzleSet {
   proved require every group in request.groups { list.groups.has(group) }
@@ -167,14 +198,7 @@ pub fn make(list: WordList, request: Request) -> PuzzleSet {
 
   listed = list.all_words()
   usable = Request { ..request, groups: headings.without_giveaways(request.groups) }
-  var rng = random.new(request.seed), best = List<Puzzle>()
-  for _ in 0..attempts {
-    invariant all_suit(best, usable, listed)
-
-    found = attempt(usable, listed, edit rng)
-    if found.size > best.size { best = found }
-    if best.size == request.count { break }
-  }
+  best = puzzles_to_suit_title(usable, listed)
 
   prove every puzzle in best {
     every word in puzzle.words { is_secret(word.letters, request.groups) }
