@@ -77,6 +77,7 @@ fn draw(grade: Grade, title: Str, label: Str, questions: [Question], row_hints: 
 
 pub fn svg(set: PuzzleSet, row_hints: [Hint]) -> Text {
   require row_hints.size == set.puzzles.size
+  claim before page.svg(_, title, _, _, _) { title == set.title() }
 
   draw(set.grade, set.title(), set.label(), sheet.questions_of(set), row_hints)
 }

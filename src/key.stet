@@ -86,6 +86,8 @@ fn slot(number: Int, puzzle: Puzzle, height: Int) -> Html {
 }
 
 pub fn svg(set: PuzzleSet) -> Text {
+  claim before page.svg(_, title, _, _, _) { title == "{set.title()}: Key" }
+
   height = page.slot_height(:short, set.puzzles.size)
   var slots = List<Html>()
   for index, puzzle in set.puzzles { slots.push(slot(index + 1, puzzle, height)) }

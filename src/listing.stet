@@ -10,6 +10,8 @@ fn hint_section(row_hints: [Hint]) -> Text {
 }
 
 pub fn text(set: PuzzleSet, row_hints: [Hint] = []) -> Text {
+  claim result.starts_with("{set.title()} (")
+
   var rows = "", answers = ""
   for index, puzzle in set.puzzles {
     row = puzzle.row().map(letter => "{letter}").join(" ")

@@ -24,7 +24,11 @@ pub data Request {
 
 pub data PuzzleSet { grade: Grade, seed: u32, own_title: Title?, puzzles: List<Puzzle> }
 
-pub fn PuzzleSet.title(self) -> Text { @own_title?.text else @grade.title() }
+pub fn PuzzleSet.title(self) -> Text {
+  claim if @own_title is some(own) { result == own.text } else { result == @grade.title() }
+
+  @own_title?.text else @grade.title()
+}
 
 // This is on every page, so that a key can be matched to its sheet, and the set made again.
 pub fn PuzzleSet.label(self) -> Text { "{@grade.name}, seed {@seed}" }
@@ -161,10 +165,17 @@ fn best_attempt(request: Request, listed: [Letters]) -> List<Puzzle> {
   best
 }
 
+pub spec fn keeps_secrets(title: Title, found: [Puzzle]) -> Bool {
+  every puzzle in found {
+    every word in puzzle.words { not gives_away(title.text, word.letters) }
+  }
+}
+
 // A title only changes the puzzles if it would give one of their answers away.
 fn puzzles_to_suit_title(request: Request, listed: [Letters]) -> List<Puzzle> {
   claim all_suit(result, request, listed) and result.size <= request.count
   claim has_no_word_twice(result)
+  claim if request.own_title is some(title) { keeps_secrets(title, result) }
 
   usual = best_attempt(request, listed)
   title = request.own_title else return usual
@@ -195,6 +206,10 @@ pub fn make(list: WordList, request: Request) -> PuzzleSet {
       every other in result.puzzles { not gives_away(other.theme, word.letters) }
     }
   }
+
+  // Nor has the leader's own title.
+  claim result.own_title == request.own_title
+  claim if result.own_title is some(title) { keeps_secrets(title, result.puzzles) }
 
   listed = list.all_words()
   usable = Request { ..request, groups: headings.without_giveaways(request.groups) }

@@ -64,7 +64,11 @@ fn draw(grade: Grade, title: Str, label: Str, questions: [Question]) -> Text {
   page.svg(:short, title, page.advice_line(0, advice), label, slots)
 }
 
-pub fn svg(set: PuzzleSet) -> Text { draw(set.grade, set.title(), set.label(), questions_of(set)) }
+pub fn svg(set: PuzzleSet) -> Text {
+  claim before page.svg(_, title, _, _, _) { title == set.title() }
+
+  draw(set.grade, set.title(), set.label(), questions_of(set))
+}
 
 // Sets with the same title, headings and rows get the very same sheet, whatever their words and
 // tracks are.

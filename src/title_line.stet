@@ -60,9 +60,11 @@ fn drawn_characters(text: Str) -> List<Char> {
   })
 }
 
+fn text_width(text: Str) -> Size { drawn_characters(text).sum(width_of) }
+
 // How far the text may reach above and below ordinary capitals. Accents pile up, either way, and
 // an unfamiliar letter may hang as low as one with an accent below it.
-fn overhang(text: Str) -> Int {
+fn overhang(text: Str) -> Size {
   layers = unicode.graphemes(text).map(grapheme => {
     characters = drawn_characters(grapheme)
     characters.count(is_accent)
@@ -75,7 +77,21 @@ fn overhang(text: Str) -> Int {
 pub data Fit { size: Int, baseline: Int }
 
 pub fn fit(title: Str) -> Fit {
-  width = drawn_characters(title).sum(width_of)
+  // It ends at least 14 mm from the edge of an A4 page.
+  claim 140 * 100 + result.size * text_width(title) <= (2100 - 140) * 100
+
+  // It's 1 cm from the top, give or take rounding, and above the hint sheet's example.
+  claim result.baseline * 100 - result.size * (76 + overhang(title)) >= 99 * 100
+  claim result.baseline * 100 + result.size * overhang(title) <= 268 * 100
+
+  // It's never enlarged, and only shrinks as much as it must.
+  claim result.size <= 104
+  claim if result.size < 104 {
+    (result.size + 1) * text_width(title) > 1820 * 100
+      or (result.size + 1) * (76 + 2 * overhang(title)) > 168 * 100
+  }
+
+  width = text_width(title)
   extra = overhang(title)
   var size = min(usual_size, (line_bottom - line_top) * 100 / (76 + 2 * extra))
   if size * width > page.line_width * 100 { size = page.line_width * 100 / width }

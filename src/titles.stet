@@ -4,6 +4,12 @@ import unicode
 const max_characters = 60
 
 pub type Title { pub readonly text: Text }
+  // It has nothing that XML forbids, and no line break or other control character.
+  claim not @text.is_empty()
+  claim every character in @text.char_list() {
+    not (character is '\u{0}'..='\u{1f}' | '\u{7f}'..='\u{9f}' | '\u{2028}' | '\u{2029}'
+      | '\u{fffe}' | '\u{ffff}')
+  }
 
 pub table Problem | message: Str {
   empty           | "can't be empty"
