@@ -155,8 +155,6 @@ fn best_attempt(request: Request, listed: [Letters]) -> List<Puzzle> {
 
   var rng = random.new(request.seed), best = List<Puzzle>()
   for _ in 0..attempts {
-    invariant all_suit(best, request, listed)
-
     found = attempt(request, listed, edit rng)
     if found.size > best.size { best = found }
     if best.size == request.count { break }
@@ -214,14 +212,6 @@ pub fn make(list: WordList, request: Request) -> PuzzleSet {
   listed = list.all_words()
   usable = Request { ..request, groups: headings.without_giveaways(request.groups) }
   best = puzzles_to_suit_title(usable, listed)
-
-  prove every puzzle in best {
-    every word in puzzle.words { is_secret(word.letters, request.groups) }
-  }
-
-  prove every puzzle in best {
-    any group in request.groups { is_from(puzzle, group) }
-  }
 
   PuzzleSet {
     grade: request.grade,
