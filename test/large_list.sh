@@ -33,7 +33,18 @@ check_grade() {
   test "$(grep -c '<g ' "$1-hints.svg")" = 9  # One is the example.
 }
 
-checks=
+# A title of 60 characters that has one of the usual answers, so that the puzzles are made twice.
+check_title() {
+  answer=$("$PROGRAM" list --count 8 --seed 1 | sed -n 's/^1\. \([A-Z]*\) + .*/\1/p')
+  title=$(printf '%s %060d' "$answer" 0 | cut -c 1-60)
+  "$PROGRAM" list --count 8 --seed 1 --title "$title" --key titled.svg > titled.txt
+  test "$(grep -c 'hiding score' titled.txt)" = 8
+  test "$(grep -cw "$answer" titled.txt)" = 1
+  grep -q "<title>$title: Key<" titled.svg
+}
+
+check_title &
+checks=$!
 for grade in easy medium hard expert; do
   check_grade $grade &
   checks="$checks $!"
