@@ -13,15 +13,15 @@ const line_bottom = 268
 // The most room that these need in bold Georgia, or in the serif fonts that stand in for it.
 const familiar_widths: List<(Int, Text)> = [
   (35, " ,."),
-  (38, "'‘’/:;\\|ijl"),
-  (53, "-!\"()*[]_`Ifrt"),
-  (65, "?\{}“”Jacesvxyz"),
-  (71, "$£€–0123456789bdgkopq"),
-  (73, "FLSZhnu"),
+  (38, "'‘’:;ijl"),
+  (53, "-!()*/\\|[]`Ifrt"),
+  (65, "?\"\{}“”Jacesvxyz"),
+  (71, "$£_–0123456789bdgkopq"),
+  (73, "€FLSZhnu"),
   (81, "ACEPTVXYß"),
   (88, "#+<=>^~BDGKOQRUw"),
-  (96, "%&HN"),
-  (113, "@—…MWm"),
+  (96, "&HN"),
+  (113, "%@—…MWm"),
 ]
 
 fn familiar_width(character: Char) -> Int? {
@@ -63,15 +63,15 @@ fn drawn_characters(text: Str) -> List<Char> {
 fn text_width(text: Str) -> Size { drawn_characters(text).sum(width_of) }
 
 // How far the text may reach above and below ordinary capitals. Accents pile up, either way, and
-// an unfamiliar letter may hang as low as one with an accent below it.
+// an unfamiliar letter may hang low by itself.
 fn overhang(text: Str) -> Size {
-  layers = unicode.graphemes(text).map(grapheme => {
+  reaches = unicode.graphemes(text).map(grapheme => {
     characters = drawn_characters(grapheme)
-    characters.count(is_accent)
-      + Int(characters.any(character => familiar_width(without_accents(character)) is none))
+    is_unfamiliar = characters.any(character => familiar_width(without_accents(character)) is none)
+    50 * characters.count(is_accent) + 42 * Int(is_unfamiliar)
   })
 
-  42 * (layers.max() else 0)
+  reaches.max() else 0
 }
 
 pub data Fit { size: Int, baseline: Int }

@@ -9,15 +9,17 @@ test "the usual titles and other short ones aren't shrunk or moved" {
 }
 
 test "a short title isn't shrunk for an emoji or another alphabet" {
-  expect fit(each("Party \u{1f389}", "Love \u{2764}\u{fe0f}", "Пятница", "金曜クラブ")).size == 104
+  expect fit(
+    each("Party \u{1f389}", "Love \u{2764}\u{fe0f}", "Пятница", "\u{6b8}", "金曜クラブ")
+  ).size == 104
 }
 
-// Chromium measured these, from the space to the tilde, in bold DejaVu Serif. It's the widest of
-// the fonts that usually stand in for Georgia.
+// Chromium measured these, from the space to the tilde, in two fonts that stand in for Georgia.
+// Each is the wider of bold DejaVu Serif and bold Liberation Serif.
 const ascii_widths: List<Int> = [
-  35, 44, 53, 84, 70, 96, 91, 31, 48, 48, 53, 84, 35, 42, 35, 37, 70, 70, 70, 70,
+  35, 44, 56, 84, 70, 100, 91, 31, 48, 48, 53, 84, 35, 42, 35, 37, 70, 70, 70, 70,
   70, 70, 70, 70, 70, 70, 37, 37, 84, 84, 84, 59, 100, 78, 85, 80, 87, 77, 71, 86,
-  95, 47, 48, 87, 71, 111, 92, 88, 76, 88, 84, 73, 75, 88, 78, 113, 78, 72, 73, 48,
+  95, 47, 50, 87, 71, 111, 92, 88, 76, 88, 84, 73, 75, 88, 78, 113, 78, 73, 73, 48,
   37, 48, 84, 50, 50, 65, 70, 61, 70, 64, 44, 70, 73, 38, 37, 70, 38, 106, 73, 67,
   70, 70, 53, 57, 47, 73, 59, 87, 60, 59, 57, 65, 37, 65, 84,
 ]
@@ -41,7 +43,12 @@ test "a title that's shrunk still fills most of its line" (typed: Typed) {
   title = typed.map(code => "{Char(u8(code))}").join("")
   size = fit(title).size
   expect size * measured(title) <= 1820 * 100
-  expect size == 104 or size * measured(title) >= 1400 * 100
+  expect size == 104 or size * measured(title) >= 1200 * 100
+}
+
+test "an ordinary long title fills nine tenths of its line" {
+  title = "Willow Court Wednesday Morning Puzzle Club, 13 January 2027!" + each("", ": Key")
+  expect 1640 * 100 <= fit(title).size * measured(title) <= 1820 * 100
 }
 
 test "the widest characters of other kinds fit too" {
@@ -80,6 +87,7 @@ test "even the widest title that's accepted doesn't shrink to nothing" {
 }
 
 test "a letter that hangs low is lifted clear of the hint sheet's example" {
-  Fit { size, baseline } = fit("\u{6b8}")
-  expect size == 104 and baseline * 100 + size * 41 <= 270 * 100
+  (letter, depth) = each(("\u{6b8}", 41), ("g\u{316}", 50), ("\u{5e9}\u{5aa}", 74))
+  Fit { size, baseline } = fit(letter)
+  expect size >= 60 and baseline * 100 + size * depth <= 270 * 100
 }
