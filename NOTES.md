@@ -39,7 +39,8 @@
 - The invisible marks that change the direction of text count as control characters in a title. So do
   bytes that aren't UTF-8, and U+FFFE and U+FFFF, which no SVG file may have.
 - A title may begin with a dash, and isn't checked for rude words.
-- A title also shrinks, and moves up, to make room for accents that are piled on one letter.
+- A title also moves up, and may shrink, to make room for piled accents, or for characters outside the
+  Latin alphabet, which may hang low.
 - The grades are the four in README.md.
 - All that's before a line's first colon is a group's name. So "Mission: Impossible" begins a group,
   and so does "apple, bread, Animals:", with no warning.

@@ -26,6 +26,18 @@ that's at the foot of an earlier page, with the same list, options and version o
 has up to 6 puzzles, or exactly `--count` (1 to 8). `--group` can be repeated, and without it every
 group is used.
 
+## Your own title
+
+    tmp/main examples/themes.txt --title "Friday Club" --sheet tmp/sheet.svg --key tmp/key.svg
+
+Your title takes the usual one's place on both sheets, on the key ("Friday Club: Key"), in a browser's
+tab and in the printed text. It's kept as you typed it, except that white space is dropped at either
+end, and becomes one space inside. It then needs 1 to 60 characters, and no control character. On a
+page it stays on one line, and shrinks to fit between the margins.
+
+The sheet mustn't give an answer away, so HOLLY isn't woven under "Holly's Birthday". A seed gives the
+same puzzles with a title as without, unless the title has one of their answers in it.
+
 ## Hints
 
 One run can give you the plain sheet, the same puzzles with hints, and one key for both:
@@ -144,10 +156,10 @@ which kind of hint shows a first letter are only tested.
 
 **Proved of every page:**
 - No word is woven twice on it.
-- No heading has the letters of any row's word side by side, whatever their accents. Reducing
-  headings and words to plain letters is only tested.
-- The sheet depends only on the grade, the seed, the headings and the rows, and not on the words or
-  on which tile belongs to which. The hint sheet depends only on those and the hints.
+- No heading has the letters of any row's word side by side, whatever their accents, and nor has your
+  own title. Reducing those and the words to plain letters is only tested.
+- The sheet depends only on the title, the grade, the seed, the headings and the rows, and not on the
+  words or on which tile belongs to which. The hint sheet depends only on those and the hints.
 - A run makes one set of puzzles, and both sheets, the key and the printed text are all made from it.
   Hints are made once, from the finished set, and the plain sheet and the key are drawn without them.
   That `--hint` has no part in choosing the puzzles is only tested.
@@ -160,6 +172,19 @@ every number of rows, words and tiles, a test checks that each shape is on the p
 other rows. Widths of text are estimates, so on the plain sheet and the key, a very long caption
 that's mostly M and W could overrun. The hint sheet allows for wide letters in Arial, and shrinks a
 long hint to fit.
+
+**Proved of the title:**
+- Both sheets and the key are drawn from the same one, with ": Key" added on the key, and the printed
+  text begins with it.
+- Your own is never empty, and has no control character and nothing that an SVG file can't hold.
+- By an estimate of its characters' sizes, the size and place that are chosen for it keep it between
+  the margins and above the rest of the header, and it's shrunk no more than that takes.
+
+Tidying its white space, the limit of 60, that it's drawn and escaped correctly, and that it otherwise
+leaves the puzzles alone are only tested. So is the estimate, against what Chromium measures in DejaVu
+Serif and Liberation Serif. The pages ask for Georgia first, which hasn't been measured. Characters
+outside the Latin alphabet get generous room, so such a title may be smaller than it had to be, and an
+unusual font could still draw one larger than the estimate.
 
 **Checked on each run:** the list, both sheets and the key are separate files. It's proved that no
 file is saved before it's been compared with the list, but another program could still move a file
