@@ -176,12 +176,14 @@ long hint to fit.
 **Proved of the title:**
 - Both sheets and the key are drawn from the same one, with ": Key" added on the key, and the printed
   text begins with it.
-- Your own is never empty, and has no control character and nothing that an SVG file can't hold.
+- Your own is never empty, and has no line break, no other control code and nothing else that an SVG
+  file can't hold.
 - By an estimate of its characters' sizes, the size and place that are chosen for it keep it between
-  the margins and above the rest of the header, and it's shrunk no more than that takes.
+  the margins and in its own strip of the page, and it's shrunk no more than that takes.
 
-Tidying its white space, the limit of 60, that it's drawn and escaped correctly, and that it otherwise
-leaves the puzzles alone are only tested. So is the estimate, against what Chromium measures in DejaVu
+Reading it from `--title`, tidying its white space, the limit of 60 and refusing direction marks are
+only tested. So is that it's drawn and escaped correctly, that nothing else is in its strip, and that
+it otherwise leaves the puzzles alone. The estimate is tested against what Chromium measures in DejaVu
 Serif and Liberation Serif. The pages ask for Georgia first, which hasn't been measured. Characters
 outside the Latin alphabet get generous room, so such a title may be smaller than it had to be, and an
 unusual font could still draw one larger than the estimate.

@@ -533,6 +533,7 @@ test "each page and its tab have the printed title, and nothing else changes" wi
       // The title is between the margins, and above all else.
       area = drawing.frame[0].area
       expect 140 <= area.left and area.right <= 1960 and 100 <= area.top and area.bottom <= 240
+      expect (drawing.slots.join([]) + drawing.frame[1..]).all(shape => shape.area.top > 270)
     }
   })
 }
