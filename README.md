@@ -118,11 +118,15 @@ you hand it out.
 
 The proofs are about runs that finish. They don't rule out a crash, or a very long search.
 
+Words are compared by their tiles, so ÉCLAIR and ECLAIR count as different words. The checks for rude
+words, and for answers in a heading or your title, ignore accents. Taking the accents off, and
+dropping a heading's or a title's other characters, is only tested.
+
 **Proved of your list:**
 - Once the text has been split into entries, none of them is lost: each one's letters are in the
   list that's searched for a second answer, whichever groups are woven.
 - A word's letters are exactly those of its spelling, less spaces, hyphens, periods and apostrophes.
-  An entry makes a word just when that leaves two or more letters, and nothing else.
+  An entry is accepted if what's left is two or more letters and nothing else, and refused if not.
 
 Leaving out comments, splitting the text into names and entries, putting those in capitals, telling
 a letter from a symbol, and filing each entry once under the right group are only tested. So is that a
@@ -131,12 +135,12 @@ parser.
 
 **Proved of every puzzle:**
 - Every letter is used once, and each word keeps its own order.
-- However the row is separated into words of the whole list, they're the answer's words, once each.
-  Each row is searched for a second answer as it's made, and that search is proved to miss none.
+- The row has only one answer in your whole list. Each row is searched for a second answer as it's
+  made, and that search is proved to miss none.
 - The row shows no longer piece of one of its words than the grade allows, and never a whole one,
   even by borrowing letters from another word.
-- The row spells no word of the rude list. Reducing the row and the list to plain letters is only
-  tested, as is what's on the list, and that the best clean weave is the one taken.
+- The row spells no word of the rude list, though it can spell a rude word that the list lacks. What's
+  on the list is only tested, as is that the best clean weave is the one taken.
 - Its words are all different, as many as the grade says, and from the group that it's labeled with.
 
 The numbers in the table of grades, the scores and the options are only tested. So is that puzzles
@@ -146,20 +150,20 @@ another seed may find more.
 **Proved of every hint:**
 - It's true. Blanks follow the key's words in order, with a blank or the right letter for each letter,
   and each space and mark in its place. Choices include every word of the answer.
-- It doesn't give the answer away. At least half of each word's letters are blank, or the choices
-  include a decoy, whose letters differ from those of each of the answer's words.
-- Once a row's group has been found, its decoys come from that group and have at most 30 letters, and
-  it's only refused the choices that you asked for if the group has no decoy to give.
+- It doesn't give the whole answer away. At least half of each word's letters are blank, or the
+  choices include at least one decoy, which isn't a word of the answer.
+- Decoys come from the row's group, and have at most 30 letters.
+- If you ask for choices, a row gets them unless its group has no decoy to give.
 
 Finding the row's group, taking the nearest decoy, the number of decoys, the order of the choices, and
 which kind of hint shows a first letter are only tested.
 
 **Proved of every page:**
 - No word is woven twice on it.
-- No heading has the letters of any row's word side by side, whatever their accents, and nor has your
-  own title. Reducing those and the words to plain letters is only tested.
-- The sheet depends only on the title, the grade, the seed, the headings and the rows, and not on the
-  words or on which tile belongs to which. The hint sheet depends only on those and the hints.
+- Neither a heading nor your own title has the letters of any row's word side by side. Another way of
+  writing the word isn't caught, so "Fish & Chips Friday" can head a row that hides FISH AND CHIPS.
+- The sheet is drawn from just the title, the grade, the seed, the headings and the rows, so it can't
+  mark which tile belongs to which word. The hint sheet is drawn from just those and the hints.
 - A run makes one set of puzzles, and both sheets, the key and the printed text are all made from it.
   Hints are made once, from the finished set, and the plain sheet and the key are drawn without them.
   That `--hint` has no part in choosing the puzzles is only tested.
@@ -178,15 +182,17 @@ long hint to fit.
   text begins with it.
 - Your own is never empty, and has no line break, no other control code and nothing else that an SVG
   file can't hold.
-- By an estimate of its characters' sizes, the size and place that are chosen for it keep it between
-  the margins and in its own strip of the page, and it's shrunk no more than that takes.
+- Going by an estimate of each character's size, it fits between the margins and in its own strip at
+  the top of the page, and is shrunk no more than it has to be.
 
 Reading it from `--title`, tidying its white space, the limit of 60 and refusing direction marks are
 only tested. So is that it's drawn and escaped correctly, that nothing else is in its strip, and that
-it otherwise leaves the puzzles alone. The estimate is tested against what Chromium measures in DejaVu
-Serif and Liberation Serif. The pages ask for Georgia first, which hasn't been measured. Characters
-outside the Latin alphabet get generous room, so such a title may be smaller than it had to be, and an
-unusual font could still draw one larger than the estimate.
+it changes the puzzles only if it has one of their answers.
+
+The estimate is tested against what Chromium measures in DejaVu Serif and Liberation Serif. The pages
+ask for Georgia first, which hasn't been measured, so look over a long title before you print.
+Characters outside the Latin alphabet get generous room, so such a title may be smaller than it had to
+be, and an unusual font could still draw one larger than the estimate.
 
 **Checked on each run:** the list, both sheets and the key are separate files. It's proved that no
 file is saved before it's been compared with the list, but another program could still move a file
