@@ -35,7 +35,7 @@ Each run has `--seed 1`, unless it gives another.
    `--hint choices` offers ÉCLAIR, ECLAIR, SCONE, which hides nothing. The two spellings can also be
    woven together, or be answers in two rows of one page.
 5. **A long search says nothing while it runs.** Twelve fruits of 9 or 10 letters at `--grade hard`,
-   beside 10,000 other words, were stopped after 150 s. The list needn't be long: beside just 86
+   beside 10,000 other words, were stopped after 150 s. The list needn't be long: beside just 89
    two-letter chemical symbols, they took 19 s. Having no time limit is already settled.
 6. **A title can be invisible.** One that's only a zero-width space (U+200B) isn't refused as empty,
    and the pages get a blank heading.
