@@ -1,5 +1,63 @@
 # Reviews
 
+## 2027-01-09, second review, at eac10b8
+
+**One bug found.** This review looked where the first one, below, didn't.
+
+### Bug: words with only a few weaves can get a worse row, or none
+README.md says that expert aims for the highest score, and that a sample is scored only "where words
+have very many weaves". These have 4 and 12. Each run has `--grade expert`.
+
+| List | Weaves | Right answer | What the program did |
+|-|-|-|-|
+| `States: California, Vermont, Wisconsin` | 4 | A puzzle, such as CWAILVIEFROSRCNOIMNOSNAITN, which `--seed 2` prints | `--seed 1` exits 1 with "found no puzzles", as do 20 of the seeds from 1 to 100 |
+| `Flowers: jasmine, lavender, sweet pea` | 12 | SLWAEJEVATEPNSEDMEIANRE, which scores 90, and which `--seed 3` prints | `--seed 1` gives a row that scores 85. `--seed 9` gives 72, the worst of the 12. 52 of those 100 seeds miss the best |
+
+README.md warns that the choice of words isn't exhaustive, but these lists leave no choice. Nor is a
+rude word or a second answer the reason, since another seed prints the row from the same list.
+
+It's uncommon, and no row that it gave broke a rule. Of 3,939 sets of three words on a theme, each with
+at most 300 expert weaves, `--seed 1` gave 187 a worse row than their best, and 3 no row.
+examples/themes.txt shows it too: with `--seed 481`, MARIGOLD + TULIP + DAFFODIL scores 83, though one
+of its 51 weaves is clean and fair, and scores 86. It's rarer at medium, where GOOSEBERRY + LINGONBERRY,
+with 448 weaves, got 76 and not 78.
+
+### What was tried
+- Scores, the choice of weave and "found no puzzles", against a separate program that lists the
+  weaves, on over 10,000 sets of words, at every grade.
+- 300 runs with no title, against the program as it was before titles (ebd315a). The text and all
+  three pages were the same, byte for byte.
+- Twelve ordinary groups, many with alike endings, alone and beside short words. The slowest took
+  34 s, which is the first review's gap 5.
+- Lists with bullets, letters or columns, joined files, and eight scripts. Four full pages in several
+  scripts were looked at in Chromium, and each kind of page prints on one A4 sheet. No caption
+  overran. Japanese and Georgian couldn't be seen, for lack of fonts.
+- `-`, pipes and closed streams in place of files, options that lack a value or come twice, and two
+  runs saving at once.
+
+### For the owner to decide, worst first
+Each run has `--seed 1`, unless it gives another.
+
+1. **A page can replace another word list.** `--sheet autumn.txt winter.txt`, as a forgotten name after
+   `--sheet` would give, turns the list autumn.txt into an SVG file and exits 0. Only the run's own
+   list is protected, as NOTES.md says. Should a file that isn't SVG be refused?
+2. **A new sheet can be left beside an old key.** After one good run, `--seed 2 --sheet s.svg --key
+   nodir/k.svg` exits 3, but has replaced the sheet, and the message doesn't say so. Two runs at once
+   to the same names left a sheet and a key of different seeds in 104 of 200 tries, with no warning.
+   The seed at the foot shows the mismatch.
+3. **Some ordinary ways of typing a list put wrong letters on the tiles, with no warning.**
+   - The lines `a. apple` and `b. bread` are woven as AAPPLE and BBREAD.
+   - `Foods: apple, bread, and toast.` weaves ANDTOAST, at `--grade hard`.
+   - A `#` doesn't switch off `1950s music: swing, skiffle`, since a digit follows it. The group is
+     woven, under the heading "#1950s music".
+4. **Capitals are wrong for Turkish.** `Hayvanlar: kedi, inek` gives INEK + KEDI, where Turkish has
+   İNEK + KEDİ, and "kır" and "kir" become one word.
+5. **An invisible character stops a run, with a message that doesn't help.** The heading `👩‍🍳 Baking:`
+   exits 2 with "a group needs a printable name", though `--title` takes it. So does the first heading
+   of a second file that has a byte-order mark, once two lists are joined.
+6. **`--sheet /dev/stdout > sheet.svg` exits 0, but the file isn't valid SVG.** The printed text, with
+   the answers, follows the picture.
+
 ## 2027-01-09, at bc3094c
 
 **No bug found.** The gaps below are within the written rules, but could hurt a leader.
