@@ -192,6 +192,17 @@ test "a weave that spells something rude gives way to a clean one" with scenario
   })
 }
 
+test "an innocent list doesn't spell a sexual word" with scenarios {
+  with_list("Countries: Greece, Japan\n", () => {
+    expect run_command("list --grade medium --seed 1")
+      == printout(1, "Countries", "G J R E A E P A C N E", "JAPAN + GREECE (hiding score 88)")
+
+    scenarios.write_file("pets", "Pets: puppies, kittens\n")
+    printed = run_command("pets --seed 1").stdout
+    expect not printed.contains("P E N I S") and printed.contains("(hiding score 79)")
+  })
+}
+
 test "words whose only fair weave is rude give no puzzle" with scenarios {
   with_list("Short: as, re\nOther: ra, es\n", () => {
     outcome = run_command("list --group Short --seed 1")
