@@ -46,8 +46,11 @@ pub fn longest_shared_piece(row: [Char], word: [Char]) -> Int {
 }
 
 // The words that the owner named, written out so that a slip in the program's own list is noticed.
-pub const named_rude_words =
-  "ARSE ASS BUM COCK CRAP CUNT DICK FART FUCK PISS SHAG SHIT SLAG SLUT TIT TURD TWAT WANK"
+pub const named_rude_words = """
+  ARSE ASS BUM COCK CRAP CUNT DICK FART FUCK PISS SHAG SHIT SLAG SLUT TIT TURD TWAT WANK
+  ANAL ANUS BASTARD BOLLOCK BOOB BUGGER CLIT DILDO INCEST ORGASM PENIS PORN PRICK PUSSY RAPE RAPIST
+  SEMEN SEX SPERM VAGINA VULVA
+  """
 
 pub fn spells_named_rude_word(row: [Char]) -> Bool {
   unaccented = text_of(unicode.nfd(text_of(row)).char_list().filter(unicode.is_letter))

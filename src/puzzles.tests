@@ -1,4 +1,6 @@
-import ./helpers { every_weave, longest_shared_piece, spells_named_rude_word, text_of, words_in }
+import ./helpers {
+  every_weave, longest_shared_piece, named_rude_words, spells_named_rude_word, text_of, words_in,
+}
 
 fn puzzle_of(words: Str, grade: Grade, others: Str = "") -> Puzzle? {
   var rng = random.new(1)
@@ -65,6 +67,18 @@ test "a row is the clean weave that best suits its grade, if there's any" (
   (some(puzzle), some(best_row)) = (found, best) else return
   expect clean.has(puzzle.row())
   expect (puzzle.score() - grade.aim).abs() == (hiding.score(best_row, words) - grade.aim).abs()
+}
+
+test "words that share out a rude word's letters are never woven back into it" (
+  is_in_first: [Bool; 7],
+) {
+  var first = "Q", second = "Z"
+  for at, letter in each(named_rude_words.words().list()).char_list() {
+    if is_in_first[at] { first.push_char(letter) } else { second.push_char(letter) }
+  }
+
+  puzzle = puzzle_of("{first}J {second}W", each(Grade.easy, :medium)) else return
+  expect not spells_named_rude_word(puzzle.row())
 }
 
 test "rude weaves don't count among the ten that are checked for a second answer" {
