@@ -81,6 +81,10 @@ test "words that share out a rude word's letters are never woven back into it" (
   expect not spells_named_rude_word(puzzle.row())
 }
 
+test "a word that has a rude one inside it can still be an answer" {
+  expect puzzle_of("GRAPE MELON", each(Grade.easy, :medium)) is not none
+}
+
 test "rude weaves don't count among the ten that are checked for a second answer" {
   // Eleven weaves of these score from 55 to 66, and they all spell TIT.
   expect puzzle_of("TIGHT TIPTOE", :medium)?.score() == 50

@@ -4,7 +4,9 @@ import ./word_list { Letters }
 
 // A word also rules out any longer one that has it inside, so plurals needn't be listed.
 const obscenities = """
-  ARSE ASS BUM COCK CRAP CUNT DICK FART FUCK PISS SHAG SHIT SLAG SLUT TIT TURD TWAT WANK
+  ANAL ANUS ARSE ASS BASTARD BOLLOCK BOOB BUGGER BUM CLIT COCK CRAP CUNT DICK DILDO FART FUCK INCEST
+  ORGASM PENIS PISS PORN PRICK PUSSY RAPE RAPIST SEMEN SEX SHAG SHIT SLAG SLUT SPERM TIT TURD TWAT
+  VAGINA VULVA WANK
   """
 
 const slurs = """
