@@ -120,6 +120,18 @@ test "the list is never overwritten" with scenarios {
   })
 }
 
+fn not_a_page(file: Str) -> CommandResult {
+  refusal(2, "\"{file}\" isn't an SVG page, so it won't be replaced")
+}
+
+test "another list isn't replaced when the sheet's name is forgotten" with scenarios {
+  with_list("Winter: frost, sledge\n", () => {
+    scenarios.write_file("autumn.txt", "Autumn: acorn, conker\n")
+    expect run_command("--sheet autumn.txt list --seed 1") == not_a_page("autumn.txt")
+    expect scenarios.read_file("autumn.txt") == "Autumn: acorn, conker\n"
+  })
+}
+
 test "the key has the same rows as its sheet, even with no seed" with scenarios {
   with_list(short_list, () => {
     expect run_command("list --sheet sheet.svg --key key.svg").exit_code == 0
