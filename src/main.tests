@@ -1,4 +1,5 @@
 // These tests run the real main on a simulated machine.
+import file_details
 import shlex
 import server/scenarios { CommandResult, run_command }
 import ./drawings { read_drawing }
@@ -129,6 +130,53 @@ test "another list isn't replaced when the sheet's name is forgotten" with scena
     scenarios.write_file("autumn.txt", "Autumn: acorn, conker\n")
     expect run_command("--sheet autumn.txt list --seed 1") == not_a_page("autumn.txt")
     expect scenarios.read_file("autumn.txt") == "Autumn: acorn, conker\n"
+  })
+}
+
+table Beginning | text: Str {
+  nothing       | ""
+  page          | "<svg"
+  list          | "Pets: cat, dog\n"
+  cut_short     | "<sv"
+  capitals      | "<SVG"
+  indented      | " <svg"
+  declared      | "<?xml version=\"1.0\"?><svg"
+}
+
+data OldFile { beginning: Beginning, rest: List<u8> } where rest.size <= 8
+
+fn OldFile.contents(self) -> List<u8> { concat([@beginning.text, @rest]) }
+
+// What's there before a page is saved, and how the command line names it.
+data Target { before: OldFile?, is_linked: Bool, is_named_svg: Bool }
+
+test "only an empty file or a page is replaced, and any other stops the whole run" (
+  targets: [Target; 3],
+) with scenarios {
+  with_list("Pets: cat, dog\n", () => {
+    var command = "list --hint starts", files = List<Text>(), refused = List<Text>()
+    for at, option in ["sheet", "key", "hint-sheet"] {
+      target = targets[at]
+      file = option + if target.is_named_svg { ".svg" } else { ".txt" }
+      name = if target.is_linked { "to-{file}" } else { file }
+      if target.is_linked { file_details.make_symlink("./{file}", "./{name}") }
+      if target.before?.contents() is some(contents) {
+        scenarios.write_file(file, contents)
+        if not contents.is_empty() and not contents.starts_with("<svg") { refused.push(name) }
+      }
+
+      command.add(" --{option} {name}")
+      files.push(file)
+    }
+
+    outcome = run_command(command)
+    if refused.first() is some(name) {
+      expect outcome == not_a_page(name)
+      expect files.map(file => scenarios.read_file_bytes(file))
+        == targets.map(target => target.before?.contents())
+    } else {
+      expect outcome.exit_code == 0 and files.all(file => saved(file).contains("1. Pets"))
+    }
   })
 }
 
