@@ -12,7 +12,7 @@
 4. No row shows a longer unbroken piece of one of its words than the grade allows.
 5. A row's two or three words are different, and all come from the group that it's labeled with.
 6. The key answers the sheet that it was made with, and the sheet gives no answer away.
-7. My word list is never overwritten.
+7. A page never replaces a word list, whether it's the run's own or another.
 8. No row, printed or drawn, spells a word from the rude list.
 9. An apostrophe or a hyphen never gets a tile, and never changes which word an entry is.
 10. Every hint is true, and none gives the answer away: either at least half of each word's letters
@@ -62,7 +62,11 @@
   So they are if none of the weaves that were scored is clean.
 - In looking for a rude word, Ø counts as O, Ł as L and Æ as AE, as they do in a heading. A letter of
   another alphabet doesn't count as the English one that it looks like.
-- Two outputs, or an output and the list, can't be the same file. Any other file is replaced.
+- Two outputs, or an output and the list, can't be the same file.
+- What a page would replace is checked once the puzzles are made, so a run with too few still exits
+  with 1. A file that can't be read isn't replaced. /dev/stdout and /dev/stderr count as devices, even
+  if they're sent to a file.
+- A file that begins with `<svg` is taken for a page, even if that's the name of a list's first group.
 - The sheet is saved first, then the key, and then the hint sheet, so a run that exits with 3 may have
   saved only the earlier ones. So has one that exits with 2 because a link turned out to lead from one
   of them to another.

@@ -26,6 +26,10 @@ that's at the foot of an earlier page, with the same list, options and version o
 has up to 6 puzzles, or exactly `--count` (1 to 8). `--group` can be repeated, and without it every
 group is used.
 
+A page replaces a file only if that file is empty or begins with `<svg`, as an earlier page does. If a
+page would replace any other, even through a link, the run names it and exits with 2, with nothing
+saved or printed.
+
 ## Your own title
 
     tmp/main examples/themes.txt --title "Friday Club" --sheet tmp/sheet.svg --key tmp/key.svg
@@ -194,6 +198,7 @@ ask for Georgia first, which hasn't been measured, so look over a long title bef
 Characters outside the Latin alphabet get generous room, so such a title may be smaller than it had to
 be, and an unusual font could still draw one larger than the estimate.
 
-**Checked on each run:** the list, both sheets and the key are separate files. It's proved that no
-file is saved before it's been compared with the list, but another program could still move a file
-after that.
+**Checked on each run:** the list, both sheets and the key are separate files, and no page would
+replace a file that it mustn't. It's proved that no file is saved before it's been compared with the
+list, and checked for what it would replace. Telling which files may be replaced is only tested, and
+another program could still move or write a file after the checks.

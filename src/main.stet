@@ -1,7 +1,7 @@
 // The command: reads the list, makes one set of puzzles, and writes it out.
 import cli
 import io
-import system
+import system { Disk }
 import ./grades { Grade }
 import ./hint_sheet
 import ./hints { HintKind }
@@ -14,6 +14,7 @@ import ./titles { Title }
 import ./word_list { Group, WordList }
 
 const usual_count = 6
+const page_start = "<svg"
 
 // A fresh seed is short enough to copy from a printed page.
 const fresh_seeds = 100_000
@@ -140,6 +141,30 @@ fn check_hint_sheet_is_separate(options: Options) {
   check_separate(options.key, options.hint_sheet)
 }
 
+// /dev/stdout leads to an ordinary file if the output is sent to one. But a save doesn't follow
+// such a link, and only adds to the stream.
+fn is_stream(path: Path) -> Bool {
+  io.stat_no_follow(path)?.kind == :link and Disk.save_target(path) is :same
+}
+
+// Whether saving a page here would replace anything but an empty file or an earlier page.
+fn would_lose_file(path: Path) -> Bool {
+  stat = io.stat(path) else return false
+  if stat.kind != :file or stat.size == 0 or is_stream(path) { return false }
+  start = io.open(path).read_exact(0, page_start.size) else return true
+  start != page_start.bytes
+}
+
+fn check_replaceable(page: cli.File?) {
+  claim if succeeds and page is some(file) { would_lose_file(file.path()) returned false }
+
+  file = page else return
+  would_lose = would_lose_file(file.path()) catch e { fail Failure.bad_input("{e}") }
+  if would_lose {
+    fail Failure.bad_input("\"{file.text()}\" isn't an SVG page, so it won't be replaced")
+  }
+}
+
 fn save(file: cli.File, picture: Str) {
   io.save_or_print(file.path(), add => add(picture)) catch e { fail Failure.lost_output("{e}") }
 }
@@ -149,6 +174,13 @@ fn run(options: Options) {
   claim before save(file, _) {
     any check_separate(one, other) returned _ { one == options.list and other == file }
   }
+
+  // Nor until it's been found that no other file would be lost, such as another list.
+  claim before save(file, _) {
+    any check_replaceable(page) returned _ { page == file }
+  }
+
+  claim before check_replaceable(_) { not save called }
 
   own_title = read_title(options.title)
   check_separate(options.list, options.sheet)
@@ -160,6 +192,10 @@ fn run(options: Options) {
   list = read_list(options.list)
   set = make_set(list, own_title, options)
   row_hints = if options.hint is some(kind) { hints.make(kind, set, list) } else { [] }
+
+  check_replaceable(options.sheet)
+  check_replaceable(options.key)
+  check_replaceable(options.hint_sheet)
   if options.sheet is some(file) { save(file, sheet.svg(set)) }
 
   // A link to a new file, or a name on a disk that ignores capitals, only clashes once it exists.

@@ -159,7 +159,10 @@ test "only an empty file or a page is replaced, and any other stops the whole ru
       target = targets[at]
       file = option + if target.is_named_svg { ".svg" } else { ".txt" }
       name = if target.is_linked { "to-{file}" } else { file }
-      if target.is_linked { file_details.make_symlink("./{file}", "./{name}") }
+      if target.is_linked {
+        file_details.make_symlink_below(io.Folder.open_to_edit("."), name, file)
+      }
+
       if target.before?.contents() is some(contents) {
         scenarios.write_file(file, contents)
         if not contents.is_empty() and not contents.starts_with("<svg") { refused.push(name) }

@@ -54,6 +54,30 @@ done
 expect_text new-sheet.svg 'words are mingled'
 expect_text new-key.svg 'lifted onto its own track'
 
+# Another list isn't replaced, by any of its names.
+echo 'Autumn: acorn, conker' > autumn.txt
+ln -s autumn.txt soft.svg
+ln -s "$PWD/soft.svg" softer.svg
+ln autumn.txt hard.svg
+for name in autumn.txt soft.svg softer.svg hard.svg; do
+  expect_exit 2 "$PROGRAM" list --sheet unsaved.svg --key $name
+  expect_text err "\"$name\" isn't an SVG page"
+  expect_text $name 'Autumn: acorn'
+  test ! -e unsaved.svg
+  test ! -s out
+done
+
+# Devices and folders aren't judged, and nor is a stream that's being added to a file.
+expect_exit 0 "$PROGRAM" list --sheet /dev/null
+mkdir folder
+expect_exit 3 "$PROGRAM" list --sheet folder
+echo Earlier | tee sheets.log > keys.log
+"$PROGRAM" list --sheet /dev/stdout --key /dev/stderr >> sheets.log 2>> keys.log
+for log in sheets.log keys.log; do
+  expect_text $log Earlier
+  expect_text $log '<svg'
+done
+
 expect_exit 0 "$PROGRAM" list --hint starts --hint-sheet hints.svg
 expect_text out Hints
 expect_text hints.svg 'in each box'
