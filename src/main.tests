@@ -622,6 +622,34 @@ test "a word that's in my title isn't woven, whatever its capitals, accents and 
   })
 }
 
+test "an & in my title gives away a word with AND" with scenarios {
+  with_list("Food: fish and chips, pie and mash, sausage roll\n", () => {
+    expect run_titled("Fish & Chips Friday", "--seed 1") == CommandResult {
+      stdout: """
+        Fish & Chips Friday (medium, seed 1)
+
+        1. Food
+           P S I A U E A S N A G D E R M O A S L H L
+
+        Answers
+        1. SAUSAGE ROLL + PIE AND MASH (hiding score 84)
+
+        """,
+    }
+  })
+}
+
+test "an ʻokina in a heading doesn't hide a word" with scenarios {
+  with_list("Hawaiʻi trip: Hawaii, ukulele, volcano\n", () => {
+    expect run_command("list --seed 1") == printout(
+      1,
+      "Hawaiʻi trip",
+      "U V K O L U C L A N E L O E",
+      "VOLCANO + UKULELE (hiding score 83)",
+    )
+  })
+}
+
 test "a title changes a seed's puzzles only if it has one of their answers" with scenarios {
   with_list(garden_birds, () => {
     var kept = 0
