@@ -1,9 +1,7 @@
 # Notes
 
 ## Open questions
-- **Should a title keep its own words out of the puzzles?** It does, although the ticket says that
-  everything else stays as it is. "Holly's Birthday" above a row that hides HOLLY would give an answer
-  away, and rule 6 comes first. So a seed gives other puzzles with such a title, or too few.
+None.
 
 ## Rules that always hold
 1. Every letter in a row belongs to exactly one of its words, and no word is missing a letter.
@@ -20,6 +18,8 @@
 11. Asking for hints never changes the puzzles, the plain sheet or the key.
 12. The sheet, the hint sheet, the key and the printed text of one run all have the same title.
 13. A title never leaves the page, covers anything else, or stops a page from opening.
+14. No title or heading shows an answer, even with each & read as AND and the ʻokina ignored. A title
+    keeps its own words out of the puzzles, even if that leaves too few.
 
 ## Other rules
 - A second answer is any number of listed words, from any groups, even the same word twice. So if the
@@ -33,6 +33,10 @@
 - My own title gives a word away just as a group's name does, so "Friday Club" rules out DAY. The
   puzzles are those that the seed gives with no title, unless the title has one of their answers.
   Only then are they made again, without any of the title's words.
+- A word that's only given away by an & or by ignoring an ʻokina is left out just when it has to be. The
+  puzzles are first made with such words allowed, and only if one is woven are they made again, without
+  any. So a seed that wove none keeps its puzzles.
+- A name's & signs are read either all as AND or all as nothing. A word that's all ʻokinas keeps them.
 - A title's 60 characters are counted as a reader sees them, so a letter with its accents is one, and
   so is an emoji or a flag. But in a pile of ten or more accents on one letter, each counts. The
   key's ": Key" isn't counted.

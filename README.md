@@ -42,6 +42,10 @@ page it stays on one line, and shrinks to fit between the margins.
 The sheet mustn't give an answer away, so HOLLY isn't woven under "Holly's Birthday". A seed gives the
 same puzzles with a title as without, unless the title has one of their answers in it.
 
+In a title or a group's name, each & is also read as AND, so "Fish & Chips Friday" keeps out FISH AND
+CHIPS. The ʻokina is ignored, there and in the word, so "Hawaiʻi trip" keeps out HAWAII. Other
+spellings, and pasted "fancy" letters such as 𝐇𝐨𝐥𝐥𝐲, aren't caught.
+
 ## Hints
 
 One run can give you the plain sheet, the same puzzles with hints, and one key for both:
@@ -123,8 +127,8 @@ you hand it out.
 The proofs are about runs that finish. They don't rule out a crash, or a very long search.
 
 Words are compared by their tiles, so ÉCLAIR and ECLAIR count as different words. The checks for rude
-words, and for answers in a heading or your title, ignore accents. Taking the accents off, and
-dropping a heading's or a title's other characters, is only tested.
+words, and for answers in a heading or your title, ignore accents. Taking the accents off, reading
+& as AND, and dropping the ʻokina and a heading's or a title's other characters, are only tested.
 
 **Proved of your list:**
 - Once the text has been split into entries, none of them is lost: each one's letters are in the
@@ -164,8 +168,9 @@ which kind of hint shows a first letter are only tested.
 
 **Proved of every page:**
 - No word is woven twice on it.
-- Neither a heading nor your own title has the letters of any row's word side by side. Another way of
-  writing the word isn't caught, so "Fish & Chips Friday" can head a row that hides FISH AND CHIPS.
+- Neither a heading nor your own title has the letters of any row's word side by side, even with each
+  & read as AND, or the ʻokina ignored. Other spellings aren't caught, so "Fish 'n' Chips Friday" can
+  head a row that hides FISH AND CHIPS.
 - The sheet is drawn from just the title, the grade, the seed, the headings and the rows, so it can't
   mark which tile belongs to which word. The hint sheet is drawn from just those and the hints.
 - A run makes one set of puzzles, and both sheets, the key and the printed text are all made from it.

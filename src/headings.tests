@@ -1,7 +1,8 @@
 import ./typed_lists { Entry }
 
 fn words_kept(text: Str) -> Text {
-  without_giveaways(word_list.parse(text).groups)
+  groups = word_list.parse(text).groups
+  without_giveaways(groups, groups.map(group => group.name), Reading.all)
     .flat_map(group => group.words.map(word => word.spelling))
     .join("+")
 }
@@ -18,6 +19,12 @@ test words_kept {
   "CAFE ET THE: café, thé, lait"                => "LAIT"
   "Crêpes: crepe, lemon"                        => "LEMON"
   "Fish: cod, hake\nSupper: fish, chips"        => "COD+HAKE+CHIPS"
+  "Rock & roll: rock and roll, jazz"            => "JAZZ"
+  "Rock & roll: rock roll, jazz"                => "JAZZ"
+  "R&B & soul: randb and soul, brand"           => "BRAND"
+  "Hawaiʻi: Hawaii, Hawaiʻi, Haʻwaii, Oʻahu"    => "OʻAHU"
+  "Hawaiʻi & Maui: Hawaii Maui, Oahu"           => "OAHU"
+  "Marks: ʻʻ\nMore ʻʻʻ: ʻʻʻʻ, up"               => "ʻʻʻʻ+UP"
   "Tea: teapot, eat\nPots: teak, top\n1920: up" => "TEAPOT+EAT+TEAK+TOP+UP"
 }
 
@@ -36,7 +43,6 @@ test "whatever gets no tile in an entry hides nothing in a name" {
     between = Char.of(u32(code)) else panic("it's below the surrogates")
     word = word_list.parse_word("hi{between}fi") catch _ { continue }
     if word.letters != "HIFI".char_list() { continue }
-    expect without_giveaways([Group { name: "My hi{between}fi", words: [word] }])[0].words
-      .is_empty()
+    expect not are_secret([word], ["My hi{between}fi"], Reading.all)
   }
 }

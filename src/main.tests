@@ -650,6 +650,30 @@ test "an ʻokina in a heading doesn't hide a word" with scenarios {
   })
 }
 
+test "a seed whose answers weren't given away keeps its puzzles" with scenarios {
+  (seed, row, answer) = each(
+    (3, "V H O L U C L A N A O", "HULA + VOLCANO (hiding score 77)"),
+    (4, "U S K U U L R E L F E", "UKULELE + SURF (hiding score 66)"),
+    (6, "U H K U U L L E A L E", "HULA + UKULELE (hiding score 38)"),
+  )
+  with_list("Hawaiʻi trip: Hawaii, ukulele, volcano, surf, hula, mango\n", () => {
+    expect run_command("list -n 1 --seed {seed}") == printout(seed, "Hawaiʻi trip", row, answer)
+  })
+}
+
+test "a titled seed whose answers weren't given away keeps its puzzles" with scenarios {
+  (seed, row) = each(
+    (1, "H G A D R D A V O Y C K"),
+    (3, "C H U A D R D R O C Y K"),
+    (4, "P G I R A E V Y"),
+    (5, "C P U I R R E Y"),
+    (6, "H P A D I D O E C K"),
+  )
+  with_list("Food: fish and chips, pie, peas, gravy, haddock, curry\n", () => {
+    expect run_titled("Fish & Chips, peas", "-n 1 --seed {seed}").stdout.lines()[3] == "   {row}"
+  })
+}
+
 test "a title changes a seed's puzzles only if it has one of their answers" with scenarios {
   with_list(garden_birds, () => {
     var kept = 0

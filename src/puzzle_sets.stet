@@ -1,7 +1,7 @@
 // Chooses which words go together, to make the puzzles for one sheet.
 import random
 import ./grades { Grade }
-import ./headings { gives_away, is_in_title, is_secret }
+import ./headings { Reading, gives_away, is_secret }
 import ./puzzles { Puzzle, letters_of }
 import ./separation { is_only_answer }
 import ./tiles { row_of }
@@ -163,26 +163,48 @@ fn best_attempt(request: Request, listed: [Letters]) -> List<Puzzle> {
   best
 }
 
-pub spec fn keeps_secrets(title: Title, found: [Puzzle]) -> Bool {
+pub spec fn keeps_secrets(found: [Puzzle], names: [Text], readings: [Reading]) -> Bool {
   every puzzle in found {
-    every word in puzzle.words { not gives_away(title.text, word.letters) }
+    every word in puzzle.words { is_secret(word.letters, names, readings) }
   }
 }
 
-// A title only changes the puzzles if it would give one of their answers away.
-fn puzzles_to_suit_title(request: Request, listed: [Letters]) -> List<Puzzle> {
+fn is_spoiled(found: [Puzzle], names: [Text], readings: [Reading]) -> Bool {
+  claim result == not keeps_secrets(found, names, readings)
+
+  not headings.are_secret(found.flat_map(puzzle => puzzle.words), names, readings)
+}
+
+// The best attempt with just the words that none of the names gives away.
+fn secret_attempt(
+  request: Request,
+  listed: [Letters],
+  names: [Text],
+  readings: [Reading],
+) -> List<Puzzle> {
   claim all_suit(result, request, listed) and result.size <= request.count
   claim has_no_word_twice(result)
-  claim if request.own_title is some(title) { keeps_secrets(title, result) }
+  claim keeps_secrets(result, names, readings)
 
-  usual = best_attempt(request, listed)
-  title = request.own_title else return usual
-  is_spoiled = usual.any(puzzle => puzzle.words.any(word => is_in_title(word.letters, title.text)))
-  if not is_spoiled { return usual }
-  best_attempt(
-    Request { ..request, groups: headings.without_words_in(title.text, request.groups) },
-    listed,
-  )
+  groups = headings.without_giveaways(request.groups, names, readings)
+  best_attempt(Request { ..request, groups }, listed)
+}
+
+fn Request.group_names(self) -> List<Text> { @groups.map(group => group.name) }
+
+fn Request.all_names(self) -> List<Text> {
+  if @own_title is some(title) { @group_names() + [title.text] } else { @group_names() }
+}
+
+// A title only changes the puzzles if it would give one of their answers away.
+fn puzzles_to_suit_title(request: Request, listed: [Letters], readings: [Reading]) -> List<Puzzle> {
+  claim all_suit(result, request, listed) and result.size <= request.count
+  claim has_no_word_twice(result)
+  claim keeps_secrets(result, request.all_names(), readings)
+
+  usual = secret_attempt(request, listed, request.group_names(), readings)
+  if not is_spoiled(usual, request.all_names(), readings) { return usual }
+  secret_attempt(request, listed, request.all_names(), readings)
 }
 
 // The set has fewer puzzles than were asked for, or none, if that's all that could be found.
@@ -201,17 +223,24 @@ pub fn make(list: WordList, request: Request) -> PuzzleSet {
   // No heading on the page has a word of its own row's answer, or of any other row's.
   claim every puzzle in result.puzzles {
     every word in puzzle.words {
-      every other in result.puzzles { not gives_away(other.theme, word.letters) }
+      every other in result.puzzles { not gives_away(other.theme, word.letters, Reading.all) }
     }
   }
 
   // Nor has the leader's own title.
   claim result.own_title == request.own_title
-  claim if result.own_title is some(title) { keeps_secrets(title, result.puzzles) }
+  claim if result.own_title is some(title) {
+    keeps_secrets(result.puzzles, [title.text], Reading.all)
+  }
 
   listed = list.all_words()
-  usable = Request { ..request, groups: headings.without_giveaways(request.groups) }
-  best = puzzles_to_suit_title(usable, listed)
+
+  // Leaving out a word changes all of a seed's puzzles, and keys are reprinted by their seeds. So
+  // the other readings only leave words out if they'd give one of these answers away.
+  var best = puzzles_to_suit_title(request, listed, [:as_written])
+  if is_spoiled(best, request.all_names(), Reading.all) {
+    best = puzzles_to_suit_title(request, listed, Reading.all)
+  }
 
   PuzzleSet {
     grade: request.grade,
