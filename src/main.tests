@@ -255,6 +255,30 @@ test "a weave that spells something rude gives way to a clean one" with scenario
   })
 }
 
+test "words with few weaves get their best row" with scenarios {
+  (theme, entries, seed, row, answer) = each(
+    (
+      "States",
+      "Illinois, Oklahoma, Pennsylvania",
+      2,
+      "P I E O N L N L S I Y N L K V O A L N A I H I O A M S A",
+      "ILLINOIS + PENNSYLVANIA + OKLAHOMA (hiding score 70)",
+    ),
+    (
+      "Flowers",
+      "jasmine, lavender, sweet pea",
+      9,
+      "S L W A E J E V A T E P N S E D M E I A N R E",
+      "JASMINE + LAVENDER + SWEET PEA (hiding score 90)",
+    ),
+  )
+  with_list("{theme}: {entries}\n", () => {
+    title = "Three Words in One Line (expert, seed {seed})"
+    expect run_command("list --grade expert --seed {seed}")
+      == CommandResult { stdout: "{title}\n\n1. {theme}\n   {row}\n\nAnswers\n1. {answer}\n" }
+  })
+}
+
 test "an innocent list doesn't spell a sexual word" with scenarios {
   with_list("Countries: Greece, Japan\n", () => {
     expect run_command("list --grade medium --seed 1")
