@@ -69,6 +69,64 @@ test "a row is the clean weave that best suits its grade, if there's any" (
   expect (puzzle.score() - grade.aim).abs() == (hiding.score(best_row, words) - grade.aim).abs()
 }
 
+// The row of each weave that hides the words and has this ending, until there are over 1,000. It
+// works backward from the ending, and `left` has what's still to be laid of each word.
+fn add_rows(
+  left: [Letters],
+  ending: Letters,
+  words: [Letters],
+  grade: Grade,
+  edit rows: List<Letters>,
+) {
+  start = text_of(ending.first_items(grade.longest_piece + 1))
+  if start.size > grade.longest_piece and words.any(word => text_of(word).contains(start)) {
+    return
+  }
+
+  if left.all(word => word.is_empty()) { rows.push(ending) }
+  for track in 0..left.size {
+    if rows.size > 1000 { return }
+    var shorter = copy left
+    letter = shorter[track].pop() else continue
+    add_rows(shorter, [letter] + ending, words, grade, edit rows)
+  }
+}
+
+// Words that end in just a few vowels have thousands of ways to begin a row, but few to finish it.
+fn words_with_few_weaves(grade: Grade, edit rng: random.Rng) -> List<Letters> {
+  (stems, vowels, ending_size) = match grade {
+    :easy => ("BCDF KLMN", "AE", 5)
+    :medium => ("BCDFGHJ KLMNPQR", "AE", 4)
+    :hard => ("BC KL VW", "AE", 4)
+    :expert => ("BCD KLM VWZ", "AEIOU", 4)
+  }
+
+  words_in(stems)
+    .map(stem => stem + List.filled_by(ending_size, _ => Char(vowels[rng.below(vowels.size)])))
+}
+
+test "words with 1,000 weaves or fewer get the clean, fair one that best suits their grade" {
+  set_time_limit(120s)
+  (grade, seed, unfair_count) = (each(Grade.all), each(0..6), each(0, 1))
+  var rng = random.new(seed), words = List<Letters>(), rows = List<Letters>()
+  while not (1 <= rows.size <= 1000) {
+    words = words_with_few_weaves(grade, edit rng)
+    rows.clear()
+    add_rows(words, [], words, grade, edit rows)
+  }
+
+  // A row that's itself in the list has a second answer.
+  ranked = rows
+    .filter(row => not is_rude(row))
+    .sorted_by(row => (hiding.score(row, words) - grade.aim).abs())
+  unfair = ranked.first_items(unfair_count)
+  best = ranked.first_where(row => not unfair.has(row))
+  found =
+    make("Things", words.map(word => word_list.parse_word(text_of(word))), grade, unfair, edit rng)
+  expect found.map(puzzle => (puzzle.score() - grade.aim).abs())
+    == best.map(row => (hiding.score(row, words) - grade.aim).abs())
+}
+
 test "words that share out a rude word's letters are never woven back into it" (
   is_in_first: [Bool; 7],
 ) {
