@@ -20,6 +20,8 @@ None.
 13. A title never leaves the page, covers anything else, or stops a page from opening.
 14. No title or heading shows an answer, even with each & read as AND and the ʻokina ignored. A title
     keeps its own words out of the puzzles, even if that leaves too few.
+15. Words with 1,000 weaves or fewer never get a row that suits the grade less than another clean, fair
+    one.
 
 ## Other rules
 - A second answer is any number of listed words, from any groups, even the same word twice. So if the
@@ -63,7 +65,14 @@ None.
 - The groups take turns on a sheet, in a random order. One that runs out leaves its turns to the rest.
 - No word is woven twice on a sheet, even if it's in two groups.
 - If the ten clean weaves that best suit the grade all have a second answer, other words are tried.
-  So they are if none of the weaves that were scored is clean.
+  So they are if none of the weaves that were scored is clean. But weaves that the seed's random
+  sample missed never cost a puzzle: if the sample has one, the best fair weave of all is taken.
+- Of equally good weaves, one in the seed's sample wins, so a seed keeps its row unless there's a
+  better one.
+- Words whose sample had no puzzle get one from the weaves that it missed, which changes the rest of
+  the page. But a seed keeps the page that its samples alone give, if that has as many puzzles and
+  none of its rows can be improved.
+- Two ways of sharing out a repeated letter count as two weaves, even if they spell the same row.
 - In looking for a rude word, Ø counts as O, Ł as L and Æ as AE, as they do in a heading. A letter of
   another alphabet doesn't count as the English one that it looks like.
 - Two outputs, or an output and the list, can't be the same file.

@@ -104,7 +104,8 @@ group of plurals needs an easier grade.
 
 The hiding score is the percentage of possible giveaways that a row avoids. A giveaway is two
 successive letters of a word side by side (its first two count twice), or three on a steady beat,
-such as every second tile. Where words have very many weaves, a random 1,000 or so are scored.
+such as every second tile. If the grade allows 1,000 weaves or fewer of a row's words, all of them
+are scored. With more, a random sample of up to 1,000 is.
 
 The exit code is 1 if too few puzzles were found, 2 for a mistake in the list or the options, and 3
 if the output couldn't be written.
@@ -152,8 +153,8 @@ parser.
 - Its words are all different, as many as the grade says, and from the group that it's labeled with.
 
 The numbers in the table of grades, the scores and the options are only tested. So is that puzzles
-are found at all. The choice of words isn't exhaustive, so if few of a group's words go together,
-another seed may find more.
+are found at all, and that words with 1,000 weaves or fewer get the best clean, fair one. The choice
+of words isn't exhaustive, so if few of a group's words go together, another seed may find more.
 
 **Proved of every hint:**
 - It's true. Blanks follow the key's words in order, with a blank or the right letter for each letter,

@@ -279,6 +279,15 @@ test "words with few weaves get their best row" with scenarios {
   })
 }
 
+test "a seed whose samples gave the best row at a later try keeps its answer" with scenarios {
+  with_list("Foods: cranberry, custard, potato\n", () => {
+    expect run_command("list --grade expert --seed 2588").stdout.ends_with(
+      "   C C P R U A S N T B A O R T E A D R T R O Y\n\n"
+        + "Answers\n1. POTATO + CUSTARD + CRANBERRY (hiding score 76)\n"
+    )
+  })
+}
+
 test "an innocent list doesn't spell a sexual word" with scenarios {
   with_list("Countries: Greece, Japan\n", () => {
     expect run_command("list --grade medium --seed 1")

@@ -77,6 +77,7 @@ fn next_puzzle(
   edit unused: List<Int>,
   grade: Grade,
   listed: [Letters],
+  may_rescue: Bool,
   edit rng: random.Rng,
 ) -> Puzzle? {
   claim if result is some(puzzle) { is_from(puzzle, group) and is_fair(puzzle, grade, listed) }
@@ -90,7 +91,8 @@ fn next_puzzle(
     lead = try unused.pop()
     for partners in combinations(unused.last_items(partners_to_try), grade.word_count - 1) {
       words = ([lead] + partners).map(at => group.words[at])
-      if puzzles.make(group.name, words, grade, listed, edit rng) is some(puzzle) { return puzzle }
+      puzzle = puzzles.make(group.name, words, grade, listed, edit rng) else continue
+      if may_rescue or puzzle.source != :rescued { return puzzle }
     }
   }
 }
@@ -118,7 +120,12 @@ fn add_words(edit woven: Set<Letters>, puzzle: Puzzle) {
 }
 
 // The groups take turns, and each drops out once it has no more puzzles to give.
-fn attempt(request: Request, listed: [Letters], edit rng: random.Rng) -> List<Puzzle> {
+fn attempt(
+  request: Request,
+  listed: [Letters],
+  may_rescue: Bool,
+  edit rng: random.Rng,
+) -> List<Puzzle> {
   claim all_suit(result, request, listed) and result.size <= request.count
   claim has_no_word_twice(result)
 
@@ -139,7 +146,8 @@ fn attempt(request: Request, listed: [Letters], edit rng: random.Rng) -> List<Pu
     var turn = turns.pop_front() else break
     group = request.groups[turn.group]
     turn.unused.retain(at => not woven.has(group.words[at].letters))
-    puzzle = next_puzzle(group, edit turn.unused, request.grade, listed, edit rng) else continue
+    puzzle = next_puzzle(group, edit turn.unused, request.grade, listed, may_rescue, edit rng)
+      else continue
     prove every word in puzzle.words { not woven.has(word.letters) }
     add_words(edit woven, puzzle)
     found.push(puzzle)
@@ -149,18 +157,35 @@ fn attempt(request: Request, listed: [Letters], edit rng: random.Rng) -> List<Pu
   found
 }
 
-fn best_attempt(request: Request, listed: [Letters]) -> List<Puzzle> {
-  claim all_suit(result, request, listed) and result.size <= request.count
-  claim has_no_word_twice(result)
+// `has_rescued` covers the attempts that were dropped too.
+data Search { best: List<Puzzle>, has_rescued: Bool }
 
-  var rng = random.new(request.seed), best = List<Puzzle>()
+fn search(request: Request, listed: [Letters], may_rescue: Bool) -> Search {
+  claim all_suit(result.best, request, listed) and result.best.size <= request.count
+  claim has_no_word_twice(result.best)
+
+  var rng = random.new(request.seed), best = List<Puzzle>(), has_rescued = false
   for _ in 0..attempts {
-    found = attempt(request, listed, edit rng)
+    found = attempt(request, listed, may_rescue, edit rng)
+    if found.any(puzzle => puzzle.source == :rescued) { has_rescued = true }
     if found.size > best.size { best = found }
     if best.size == request.count { break }
   }
 
-  best
+  Search { best, has_rescued }
+}
+
+// A rescued row changes which words come after it, and keys are reprinted by their seeds. So if the
+// samples alone give as many puzzles, and no row of theirs can be improved, the seed keeps those.
+fn best_attempt(request: Request, listed: [Letters]) -> List<Puzzle> {
+  claim all_suit(result, request, listed) and result.size <= request.count
+  claim has_no_word_twice(result)
+
+  full = search(request, listed, may_rescue: true)
+  if not full.has_rescued { return full.best }
+  usual = search(request, listed, may_rescue: false).best
+  is_as_good = usual.size >= full.best.size and usual.all(puzzle => puzzle.source == :sampled)
+  if is_as_good { usual } else { full.best }
 }
 
 pub spec fn keeps_secrets(found: [Puzzle], names: [Text], readings: [Reading]) -> Bool {

@@ -16,12 +16,17 @@ const weaves_to_check = 10
 
 pub spec fn letters_of(words: [Word]) -> [Letters] { words.map(word => word.letters) }
 
+// Whether a row is the best that the seed's sample of weaves had, is better than that, or is one
+// that the sample missed when it had none to give.
+pub type Source = sampled | improved | rescued
+
 // A word's position in `words` is its track.
 pub type Puzzle {
   pub readonly theme: Text,
   pub readonly grade: Grade,
   pub readonly words: List<Word>,
   pub readonly tiles: List<Tile>,
+  pub readonly source: Source,
 }
   // Every letter is used once, and each word keeps its own order.
   claim is_weave(@tiles, letters_of(@words))
@@ -63,6 +68,34 @@ fn ranking(weaves: [List<Tile>], answer: [Letters], aim: Score) -> List<Int> {
   List.filled_by(weaves.size, at => at).sorted_by(at => misses[at])
 }
 
+// The clean weave with one answer that's nearest the aim, or the first of them in a tie. Returns
+// none once `max_checks` clean weaves have had a second answer.
+fn best_weave(
+  weaves: [List<Tile>],
+  answer: [Letters],
+  aim: Score,
+  listed: [Letters],
+  max_checks: Size,
+) -> List<Tile>? {
+  proved require all_differ(answer)
+  proved require every weave in weaves { weave.size == answer.sum(word => word.size) }
+  claim if result is some(best) {
+    weaves.has(best) and is_clean(row_of(best)) and is_only_answer(row_of(best), answer, listed)
+  }
+
+  var checked = 0
+  for at in ranking(weaves, answer, aim) {
+    row = tiles.row(weaves[at])
+    if is_rude(row) { continue }
+    if separation.has_one_answer(row, answer, listed) { return weaves[at] }
+
+    checked += 1
+    if checked == max_checks { break }
+  }
+
+  none
+}
+
 // Returns none if no weave was found that fits on a line, suits the grade, spells nothing rude and
 // has one answer.
 pub fn make(
@@ -86,18 +119,25 @@ pub fn make(
   if not weaving.can_weave(answer, grade.longest_piece) { return none }
   if answer.any(word => is_compound(word, listed)) { return none }
 
-  weaves = weaving.weaves(answer, grade.longest_piece, edit rng)
-  var checked = 0
-  for at in ranking(weaves, answer, grade.aim) {
-    row = tiles.row(weaves[at])
-    if is_rude(row) { continue }
-    if separation.has_one_answer(row, answer, listed) {
-      return Puzzle { theme, grade, words, tiles: weaves[at] }
-    }
-
-    checked += 1
-    if checked == weaves_to_check { break }
+  sample = weaving.sample(answer, grade.longest_piece, edit rng)
+  missed = weaving.missed_by(sample, answer, grade.longest_piece)
+  sampled = best_weave(sample, answer, grade.aim, listed, weaves_to_check)
+  if missed.is_empty() {
+    return Puzzle { theme, grade, words, tiles: try sampled, source: :sampled }
   }
 
-  none
+  // The sample comes first, and wins ties, so that a seed keeps its row unless there's a better
+  // one. Nor can missed weaves with second answers crowd that row out.
+  weaves = sample + missed
+  max_checks = if sampled is none { weaves_to_check } else { weaves.size }
+  best = try best_weave(weaves, answer, grade.aim, listed, max_checks)
+  source: Source = if sampled is none {
+    :rescued
+  } else if sampled == best {
+    :sampled
+  } else {
+    :improved
+  }
+
+  Puzzle { theme, grade, words, tiles: best, source }
 }

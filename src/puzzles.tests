@@ -127,6 +127,41 @@ test "words with 1,000 weaves or fewer get the clean, fair one that best suits t
     == best.map(row => (hiding.score(row, words) - grade.aim).abs())
 }
 
+const berries = "GOOSEBERRY LINGONBERRY"
+
+test "a seed keeps the row from its sample, unless a missed one is fair and better" {
+  words = words_in(berries)
+  var rng = random.new(2)
+  var same_rng = copy rng
+  sample = weaving.sample(words, 2, edit same_rng)
+  missed = weaving.missed_by(sample, words, 2).map(weave => tiles.row(weave))
+
+  // The sample's nine best have a second answer, and so has each missed row that beats its tenth.
+  ranked = sample
+    .map(weave => tiles.row(weave))
+    .filter(row => not is_rude(row))
+    .sorted_by(row => -hiding.score(row, words))
+  score = hiding.score(ranked[9], words)
+  better = missed.filter(row => hiding.score(row, words) > score)
+  expect not better.is_empty() and missed.any(row => hiding.score(row, words) == score)
+
+  chosen = berries.words().map(word => word_list.parse_word(word))
+  expect make("Fruit", chosen, :medium, better + ranked[..9], edit rng)?.row() == ranked[9]
+  expect rng.next() == same_rng.next()  // So the rest of the page is the same too.
+}
+
+test "if the ten best of all the weaves have a second answer, the words are given up on" {
+  words = words_in(berries)
+  var rng = random.new(1)
+  sample = weaving.sample(words, 2, edit rng)
+  var rows = List<Letters>()
+  add_rows(words, [], words, :medium, edit rows)
+  lowest = sample.map(weave => hiding.score(tiles.row(weave), words)).sorted().reversed()[9]
+  unfair = rows.filter(row => hiding.score(row, words) >= lowest)
+  expect unfair.size < rows.size
+  expect puzzle_of(berries, :medium, unfair.map(row => text_of(row)).join(" ")) is none
+}
+
 test "words that share out a rude word's letters are never woven back into it" (
   is_in_first: [Bool; 7],
 ) {

@@ -95,28 +95,28 @@ fn longer_drafts(drafts: [Draft], words: [Letters], longest_piece: Size) -> List
 // All that decides how a draft can go on: how much of each word it has used, and how it ends.
 data Outlook { used: List<Size>, last_letters: Letters }
 
-// Whether the draft can grow to `size` tiles. It stops at the first way, so any outlook that it has
-// already tried is a dead end.
-fn Draft.can_reach(
-  self,
-  size: Int,
-  words: [Letters],
-  longest_piece: Size,
-  edit tried: Set<Outlook>,
-) -> Bool {
-  if @tiles.size >= size { return true }
-  last_letters = tiles.row(@tiles.last_items(longest_piece))
-  if not tried.add(Outlook { used: copy @used, last_letters }) { return false }
-  for longer in longer_drafts([self], words, longest_piece) {
-    if longer.can_reach(size, words, longest_piece, edit tried) { return true }
+// Counts the ways that drafts can grow to `size` tiles, and stops at `limit`.
+data Counter { size: Int, limit: Int, known: Map<Outlook, Int> = Map() }
+
+fn Counter.ways(edit self, draft: Draft, words: [Letters], longest_piece: Size) -> Int {
+  if draft.tiles.size >= @size { return 1 }
+  last_letters = tiles.row(draft.tiles.last_items(longest_piece))
+  outlook = Outlook { used: copy draft.used, last_letters }
+  if @known.get(outlook) is some(ways) { return ways }
+
+  var ways = 0
+  for longer in longer_drafts([draft], words, longest_piece) {
+    ways += @ways(longer, words, longest_piece)
+    if ways >= @limit { break }
   }
 
-  false
+  @known[outlook] = ways
+  ways
 }
 
 fn can_lay(size: Int, words: [Letters], longest_piece: Size) -> Bool {
-  var tried = Set<Outlook>()
-  Draft.empty(words.size).can_reach(size, words, longest_piece, edit tried)
+  var counter = Counter { size, limit: 1 }
+  counter.ways(Draft.empty(words.size), words, longest_piece) > 0
 }
 
 // Whether any weave hides the words. A row read backward hides the words spelled backward, so the
@@ -128,8 +128,10 @@ pub fn can_weave(words: [Letters], longest_piece: Size) -> Bool {
     and can_lay(size, words.map(word => word.reversed()), longest_piece)
 }
 
-// Returns all the weaves that hide the words, or a sample if there are many, in a random order.
-pub fn weaves(words: [Letters], longest_piece: Size, edit rng: random.Rng) -> List<List<Tile>> {
+// Returns some of the weaves that hide the words, in a random order. It keeps drafts that may be
+// dead ends, so it can miss weaves even if there are few. Seeds depend on each number that it
+// draws.
+pub fn sample(words: [Letters], longest_piece: Size, edit rng: random.Rng) -> List<List<Tile>> {
   claim every weave in result { is_weave(weave, words) }
   claim every weave in result { weave.size == words.sum(word => word.size) }
   claim every weave in result {
@@ -146,4 +148,30 @@ pub fn weaves(words: [Letters], longest_piece: Size, edit rng: random.Rng) -> Li
   }
 
   drafts.map(draft => draft.tiles)
+}
+
+// Returns the weaves that a sample lacks, unless the words have more than a sample's worth in all.
+pub fn missed_by(sampled: [List<Tile>], words: [Letters], longest_piece: Size) -> List<List<Tile>> {
+  claim every weave in result { is_weave(weave, words) }
+  claim every weave in result { weave.size == words.sum(word => word.size) }
+  claim every weave in result {
+    every word in words { hides(row_of(weave), word, longest_piece) }
+  }
+
+  full_size = words.sum(word => word.size)
+  var counter = Counter { size: full_size, limit: sample_size + 1 }
+  count = counter.ways(Draft.empty(words.size), words, longest_piece)
+  if count > sample_size or count == sampled.size { return [] }
+
+  // With no dead ends among them, there are never more drafts than weaves.
+  var drafts: List<Draft> = [Draft.empty(words.size)]
+  for size in 0..full_size {
+    invariant all_sound(drafts, size, words, longest_piece)
+
+    drafts = longer_drafts(drafts, words, longest_piece)
+    drafts.retain(draft => counter.ways(draft, words, longest_piece) > 0)
+  }
+
+  seen = Set.of(sampled)
+  drafts.map(draft => draft.tiles).filter(weave => not seen.has(weave))
 }

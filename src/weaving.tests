@@ -2,7 +2,7 @@ import ./helpers { SmallWord, every_weave, longest_shared_piece, spelled, text_o
 
 fn rows(words: Str, longest_piece: Size) -> List<Text> {
   var rng = random.new(1)
-  weaves(words_in(words), longest_piece, edit rng).map(weave => text_of(tiles.row(weave))).sorted()
+  sample(words_in(words), longest_piece, edit rng).map(weave => text_of(tiles.row(weave))).sorted()
 }
 
 test "with pieces of one letter, two words take turns" {
@@ -25,6 +25,24 @@ test "a sample still finds weaves that have no letter to spare" {
   expect rows("ELEPHANT GIRAFFE KANGAROO", 2).size > 500
 }
 
+test "a sample and what it missed are all the weaves, once each, if there are 1,000 or fewer" {
+  (text, longest_piece, count) = each(
+    ("ILLINOIS OKLAHOMA PENNSYLVANIA", 1, 4),
+    ("JASMINE LAVENDER SWEETPEA", 1, 12),
+    ("GOOSEBERRY LINGONBERRY", 2, 448),
+    ("BCDFGAAEE LMNEAAA", 3, 1000),
+    ("BCDAAE LMNPQRAEAA", 3, 1001),
+  )
+  words = words_in(text)
+  var rng = random.new(2)
+  sampled = sample(words, longest_piece, edit rng)
+  expect sampled.size < count
+
+  found = sampled + missed_by(sampled, words, longest_piece)
+  expect found.size == if count <= 1000 { count } else { sampled.size }
+  expect Set.of(found).size == found.size
+}
+
 fn hides_words(weave: [Tile], words: [Letters], longest_piece: Size) -> Bool {
   words.all(word => {
     shown = longest_shared_piece(weave.map(tile => tile.letter), word)
@@ -39,7 +57,7 @@ test "small words get exactly the weaves that hide them" (first: SmallWord, seco
   expect can_weave(words, longest_piece) == not expected.is_empty()
 
   var rng = random.new(1)
-  found = weaves(words, longest_piece, edit rng)
+  found = sample(words, longest_piece, edit rng)
   expect found.size == expected.size and expected.all(weave => found.has(weave))
 }
 
