@@ -333,6 +333,38 @@ test "a word processor's apostrophes and hyphens get no tile, and stay in the an
   })
 }
 
+test "bullets aren't part of a heading, an answer or a hint" with scenarios {
+  with_list("• Toys:\n- yo-yo\n  * marbles\nT. rex\n•\tkite\n– hoop\n-\trattle\n", () => {
+    expect run_command("list --seed 1 --hint starts") == CommandResult {
+      stdout: """
+        Two Words in One Line (medium, seed 1)
+
+        1. Toys
+           H Y O O O Y P O
+        2. Toys
+           K T I R E T X E
+        3. Toys
+           M R A R A B L T E T L S E
+
+        Hints
+        1. H___ + Y_-__
+        2. T. ___ + K___
+        3. R_____ + M______
+
+        Answers
+        1. HOOP + YO-YO (hiding score 25)
+        2. T. REX + KITE (hiding score 91)
+        3. RATTLE + MARBLES (hiding score 72)
+
+        """,
+    }
+
+    scenarios.write_file("foods", "Foods:\n- apple\n- bread\n")
+    expect run_command("foods --seed 1 --key key.svg").exit_code == 0
+    expect captions_in("key.svg") == ["1. Foods: BREAD + APPLE"]
+  })
+}
+
 test "the key keeps the marks that were typed" with scenarios {
   with_list("Music: rock ‘n’ roll, swing\n", () => {
     expect run_command("list --key key.svg").exit_code == 0
