@@ -18,6 +18,30 @@ test "a list is read as it was meant" (sections: List<Section>) {
     == meaning(sections)
 }
 
+table Bullet   | typed: Str {
+  no_bullet    | ""
+  hyphen       | "- "
+  true_hyphen  | "\u{2010}\t"
+  non_breaking | "\t\u{2011} "
+  en_dash      | "  \u{2013}  "
+  star         | " * "
+  dot          | "•\t"
+  pasted_dot   | "\u{a0}•\u{a0}"
+}
+
+test "a list means the same with a bullet on any of its lines" (
+  sections: List<Section>,
+  bullets: [Bullet; 5],
+) {
+  var text = ""
+  for at, line in typed_list(sections).lines() {
+    text.add("{bullets[at % bullets.size].typed}{line}\n")
+  }
+
+  expect parse(text).groups.map(group => (group.name, group.words.map(word => word.spelling)))
+    == meaning(sections)
+}
+
 // A different word for each number, with the letters A to J for its digits.
 fn numbered_word(number: Int) -> Text {
   "W" + "{number}".char_list().map(digit => "{Char(u8(Int(digit) + 17))}").join("")
