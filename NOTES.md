@@ -54,6 +54,8 @@ None.
 - Entries with the same letters are one word, and a group keeps the first spelling. On a tile, an
   accented letter differs from the plain one, and ß becomes SS.
 - Any kind of line break ends a line, even a lone CR. A tab ends an entry, as a comma does.
+- Any kind of space can indent a bullet or follow it, even a no-break one. A line has at most one
+  bullet, and a mark with nothing after it isn't one.
 - A group that's named twice, in any mix of capitals, is one group, and its heading keeps the first
   spelling. In a name, and in `--group`, all the apostrophes count as one mark, and so do all the
   hyphens and the en dash. A mark still differs from a space, and from no mark.

@@ -79,6 +79,10 @@ Save it as UTF-8. A row holds 30 tiles. Spaces, hyphens, periods and apostrophes
 that includes a word processor's ‘, ’, ʼ, en dash (–) and hyphens (U+2010 and U+2011). An answer keeps
 the marks that you typed, and entries that differ only in those are one word.
 
+A line may begin with a bullet, which is ignored: one hyphen, en dash, `*` or `•`, and then a space or a
+tab. Leave out lettering such as "a. apple", which can't be told from "T. rex" and would be woven with
+its A. Leave out any "and" before a last entry too.
+
 All that's before a line's first colon is a group's name. So begin each group on a new line, and leave
 the colon out of an entry such as "Mission: Impossible". Names that differ only in capitals, or in the
 kind of apostrophe or hyphen, are one group, so `--group "Children's games"` finds Children’s games.
@@ -137,10 +141,10 @@ words, and for answers in a heading or your title, ignore accents. Taking the ac
 - A word's letters are exactly those of its spelling, less spaces, hyphens, periods and apostrophes.
   An entry is accepted if what's left is two or more letters and nothing else, and refused if not.
 
-Leaving out comments, splitting the text into names and entries, putting those in capitals, telling
-a letter from a symbol, and filing each entry once under the right group are only tested. So is that a
-list with no mistakes is accepted. Those tests use drawn lists and long ones, and don't rely on the
-parser.
+Leaving out bullets and comments, splitting the text into names and entries, putting those in
+capitals, telling a letter from a symbol, and filing each entry once under the right group are only
+tested. So is that a list with no mistakes is accepted. Those tests use drawn lists and long ones, and
+don't rely on the parser.
 
 **Proved of every puzzle:**
 - Every letter is used once, and each word keeps its own order.

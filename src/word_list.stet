@@ -107,7 +107,7 @@ fn parse_name(heading: Str) -> Text {
 // A spreadsheet puts tabs between its cells.
 const entry_ends = ascii_set(",\t")
 
-// A line of the file, without its comment.
+// A line of the file, without its bullet or its comment.
 data Line { heading: Text?, entries: List<Text> }
 
 // The # of "Room #2" or "F#" is part of the text, and any other begins a comment.
@@ -124,8 +124,16 @@ fn without_comment(line: Str) -> Str {
   line
 }
 
+// Only a mark that begins a line and has a space or a tab after it is a bullet.
+fn without_bullet(line: Str) -> Str {
+  (_, unindented) = unicode.split_prefix_where(line, character => character.is_space())
+  (mark, rest) = unicode.split_prefix_where(unindented, character => not character.is_space())
+  [sign] = mark.char_list() else return line
+  if (is_hyphen(sign) or sign is '*' | '•') and not rest.is_empty() { rest } else { line }
+}
+
 fn split_line(line: Str) -> Line {
-  content = without_comment(line)
+  content = without_comment(without_bullet(line))
   (before_colon, after_colon) = content.cut(':')
   parts = (after_colon else before_colon).split_in(entry_ends).map(part => "{unicode.trim(part)}")
   Line {

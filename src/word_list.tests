@@ -42,6 +42,15 @@ test "a list means the same with a bullet on any of its lines" (
     == meaning(sections)
 }
 
+test "a mark is only a bullet once, at the start of a line, and before a space or a tab" {
+  expect summary("A:\n-ab\n-- cd\n- - ef\ngh - ij, - kl\nB: - mn\na. op\n- \n* # qr")
+    == "A=-AB+-- CD+- EF+GH - IJ+- KL B=- MN+A. OP"
+  expect summary("\u{feff}- A:\r* ab") == "A=AB"
+
+  line = each("*ab", "•ab", "* * ab", "ab • cd", "\u{2014} ab", "+ ab", "*", "-")
+  expect parse("A:\n{line}") fails BadLine { number: 2, .. }
+}
+
 // A different word for each number, with the letters A to J for its digits.
 fn numbered_word(number: Int) -> Text {
   "W" + "{number}".char_list().map(digit => "{Char(u8(Int(digit) + 17))}").join("")
