@@ -1,7 +1,11 @@
 # Notes
 
 ## Open questions
-None.
+- **Should an & or an ʻokina keep a word out even if that heading isn't on the page?** It does, as any
+  other name of a group that the run draws on does. So if the list has "Hawaiʻi trip", a seed that wove
+  HAWAII under "Islands" gives other puzzles than it once did, though its sheet gave nothing away.
+- **What of a list whose first group's name begins with `<svg`?** Such a file is taken for a page, so
+  another run's page can replace it. That's the one exception to rule 7.
 
 ## Rules that always hold
 1. Every letter in a row belongs to exactly one of its words, and no word is missing a letter.
@@ -35,9 +39,10 @@ None.
 - My own title gives a word away just as a group's name does, so "Friday Club" rules out DAY. The
   puzzles are those that the seed gives with no title, unless the title has one of their answers.
   Only then are they made again, without any of the title's words.
-- A word that's only given away by an & or by ignoring an ʻokina is left out just when it has to be. The
-  puzzles are first made with such words allowed, and only if one is woven are they made again, without
-  any. So a seed that wove none keeps its puzzles.
+- A word that's only given away by an &, or by ignoring an ʻokina, is left out just when it has to be.
+  The puzzles are first made with such words allowed, title and all, and only if one is woven are they
+  made again, without any. So a seed that wove none keeps its puzzles, and that comes before matching
+  the puzzles that it gives with no title.
 - A name's & signs are read either all as AND or all as nothing. A word that's all ʻokinas keeps them.
 - A title's 60 characters are counted as a reader sees them, so a letter with its accents is one, and
   so is an emoji or a flag. But in a pile of ten or more accents on one letter, each counts. The
@@ -81,7 +86,6 @@ None.
 - What a page would replace is checked once the puzzles are made, so a run with too few still exits
   with 1. A file that can't be read isn't replaced. /dev/stdout and /dev/stderr count as devices, even
   if they're sent to a file.
-- A file that begins with `<svg` is taken for a page, even if that's the name of a list's first group.
 - The sheet is saved first, then the key, and then the hint sheet, so a run that exits with 3 may have
   saved only the earlier ones. So has one that exits with 2 because a link turned out to lead from one
   of them to another.

@@ -40,7 +40,7 @@ end, and becomes one space inside. It then needs 1 to 60 characters, and no cont
 page it stays on one line, and shrinks to fit between the margins.
 
 The sheet mustn't give an answer away, so HOLLY isn't woven under "Holly's Birthday". A seed gives the
-same puzzles with a title as without, unless the title has one of their answers in it.
+same puzzles with a title as without, unless the title or a heading would have given an answer away.
 
 In a title or a group's name, each & is also read as AND, so "Fish & Chips Friday" keeps out FISH AND
 CHIPS. The ʻokina is ignored, there and in the word, so "Hawaiʻi trip" keeps out HAWAII. Other
@@ -201,7 +201,7 @@ long hint to fit.
 
 Reading it from `--title`, tidying its white space, the limit of 60 and refusing direction marks are
 only tested. So is that it's drawn and escaped correctly, that nothing else is in its strip, and that
-it changes the puzzles only if it has one of their answers.
+it changes the puzzles only to keep an answer from being given away.
 
 The estimate is tested against what Chromium measures in DejaVu Serif and Liberation Serif. The pages
 ask for Georgia first, which hasn't been measured, so look over a long title before you print.
