@@ -762,3 +762,100 @@ test "a word that's in my title is still a second answer, and can be a decoy" wi
       .contains("1. OWL, ROBIN, WREN\n")
   })
 }
+
+test "a seed's puzzles are made again for a title first, and then for an ʻokina" with scenarios {
+  (seed, answer) = each(
+    (3, "HULA + VOLCANO"),     // Nothing was given away.
+    (20, "HULA + VOLCANO"),    // It wove SURF, so just that is left out.
+    (158, "MANGO + VOLCANO"),  // It wove HAWAII, so just that is left out.
+    (4, "VOLCANO + UKULELE"),  // It wove HAWAII once SURF was left out, but not the reverse.
+    (9, "UKULELE + VOLCANO"),  // It wove each once the other was left out, so both are.
+  )
+  with_list("Hawaiʻi trip: Hawaii, ukulele, volcano, surf, hula, mango\n", () => {
+    expect run_titled("Surf Club", "-n 1 --seed {seed}").stdout.contains("\n1. {answer} (")
+  })
+}
+
+test "a title that has one of a seed's answers gives it other puzzles" with scenarios {
+  with_list(garden_birds, () => {
+    expect run_titled("Robin's Party", "--count 2 --seed 1") == CommandResult {
+      stdout: """
+        Robin's Party (medium, seed 1)
+
+        1. Birds
+           B M L A G A C P K I B I E R D
+        2. Birds
+           S P O A R W R O L W
+
+        Answers
+        1. BLACKBIRD + MAGPIE (hiding score 73)
+        2. SPARROW + OWL (hiding score 68)
+
+        """,
+    }
+  })
+}
+
+test "a group that's drawn on keeps its name's words out, even if it gets no row" with scenarios {
+  with_list("Islands: Hawaii, Samoa, Tahiti\nHawaiʻi trip: surf\n", () => {
+    expect run_command("list --seed 1")
+      == printout(1, "Islands", "T A S H A M I O T I A", "TAHITI + SAMOA (hiding score 77)")
+  })
+}
+
+test "a list from a spreadsheet can have comments, and name a group twice" with scenarios {
+  list = "\u{feff}# Week one\r\nRoom #2: table\tchair # and a rug\r\nGarden: spade, hose\r\n"
+    + "Pets: rabbit, budgie\r\nROOM #2:\r\n  lamp, sofa, Table\r\n"
+  with_list(list, () => {
+    options = `--group "room #2" --group Garden --grade easy --seed 4`
+    expect run_command("list {options}") == CommandResult {
+      stdout: """
+        Two Words in One Line (easy, seed 4)
+
+        1. Garden
+           S P H O A S D E E
+        2. Room #2
+           C H A S O I F R A
+        3. Room #2
+           T L A M A B L P E
+
+        Answers
+        1. HOSE + SPADE (hiding score 50)
+        2. CHAIR + SOFA (hiding score 50)
+        3. LAMP + TABLE (hiding score 50)
+
+        """,
+    }
+  })
+}
+
+test "of two mistakes, the one that's checked first is reported" with scenarios {
+  (options, exit_code, message) = each(
+    ("list --title '' --sheet list", 2, "--title can't be empty"),
+    ("list --sheet a --key ./a --hint-sheet ./list", 2, `"list" and "./list" have to be`),
+    ("list --sheet a --key ./a --hint-sheet ././a", 2, `"a" and "./a" have to be`),
+    ("drinks --key a --hint-sheet ./a", 2, `"a" and "./a" have to be`),
+    ("drinks --group Birds", 2, "drinks, line 3:"),
+    ("list --count 3 --seed 1 --sheet autumn.txt", 1, "found only 2 puzzles"),
+    ("list --sheet missing/a --hint-sheet autumn.txt", 2, `"autumn.txt" isn't an SVG page`),
+  )
+  with_list(short_list, () => {
+    scenarios.write_file("drinks", "Drinks: tea, milk\n\n7up\n")
+    scenarios.write_file("autumn.txt", "Autumn: acorn, conker\n")
+    outcome = run_command("{options} --hint starts")
+    expect outcome.exit_code == exit_code and outcome.stdout == ""
+    expect outcome.stderr.starts_with("weave: {message}")
+    expect saved("autumn.txt") == "Autumn: acorn, conker\n"
+  })
+}
+
+test "a key that can't be written leaves the sheet saved, and no hint sheet" with scenarios {
+  with_list(garden_birds, () => {
+    pages = "--sheet sheet.svg --key missing/key.svg --hint-sheet hints.svg"
+    outcome = run_command("list --seed 1 --hint starts {pages}")
+    expect outcome.exit_code == 3 and outcome.stdout == ""
+    expect outcome.stderr.contains("missing/key.svg")
+    expect saved("sheet.svg").contains(">medium, seed 1<")
+    expect scenarios.read_file("hints.svg") is none
+  })
+}
