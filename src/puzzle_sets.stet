@@ -2,7 +2,7 @@
 import random
 import ./grades { Grade }
 import ./headings { Reading, gives_away, is_secret }
-import ./puzzles { Puzzle, letters_of }
+import ./puzzles { Found, Puzzle, Source, letters_of }
 import ./separation { is_only_answer }
 import ./tiles { row_of }
 import ./titles { Title }
@@ -79,9 +79,12 @@ fn next_puzzle(
   listed: [Letters],
   may_rescue: Bool,
   edit rng: random.Rng,
-) -> Puzzle? {
-  claim if result is some(puzzle) { is_from(puzzle, group) and is_fair(puzzle, grade, listed) }
-  claim if result is some(puzzle) {
+) -> Found? {
+  claim if result?.puzzle is some(puzzle) {
+    is_from(puzzle, group) and is_fair(puzzle, grade, listed)
+  }
+
+  claim if result?.puzzle is some(puzzle) {
     every word in puzzle.words {
       any at in old unused { group.words.get(at) == word }
     }
@@ -91,8 +94,8 @@ fn next_puzzle(
     lead = try unused.pop()
     for partners in combinations(unused.last_items(partners_to_try), grade.word_count - 1) {
       words = ([lead] + partners).map(at => group.words[at])
-      puzzle = puzzles.make(group.name, words, grade, listed, edit rng) else continue
-      if may_rescue or puzzle.source != :rescued { return puzzle }
+      found = puzzles.make(group.name, words, grade, listed, edit rng) else continue
+      if may_rescue or found.source != :rescued { return found }
     }
   }
 }
@@ -119,15 +122,13 @@ fn add_words(edit woven: Set<Letters>, puzzle: Puzzle) {
   for word in puzzle.words { woven.add(word.letters) }
 }
 
+// One try at a page's puzzles, and where each of their rows came from.
+data Attempt { puzzles: List<Puzzle> = [], sources: List<Source> = [] }
+
 // The groups take turns, and each drops out once it has no more puzzles to give.
-fn attempt(
-  request: Request,
-  listed: [Letters],
-  may_rescue: Bool,
-  edit rng: random.Rng,
-) -> List<Puzzle> {
-  claim all_suit(result, request, listed) and result.size <= request.count
-  claim has_no_word_twice(result)
+fn attempt(request: Request, listed: [Letters], may_rescue: Bool, edit rng: random.Rng) -> Attempt {
+  claim all_suit(result.puzzles, request, listed) and result.puzzles.size <= request.count
+  claim has_no_word_twice(result.puzzles)
 
   var turns = Deque<Turn>()
   for group in shuffled_positions(request.groups.size, edit rng) {
@@ -137,7 +138,7 @@ fn attempt(
     })
   }
 
-  var found = List<Puzzle>(), woven = Set<Letters>()
+  var found = List<Puzzle>(), sources = List<Source>(), woven = Set<Letters>()
   while found.size < request.count {
     invariant every puzzle in found {
       every word in puzzle.words { woven.has(word.letters) }
@@ -146,30 +147,37 @@ fn attempt(
     var turn = turns.pop_front() else break
     group = request.groups[turn.group]
     turn.unused.retain(at => not woven.has(group.words[at].letters))
-    puzzle = next_puzzle(group, edit turn.unused, request.grade, listed, may_rescue, edit rng)
-      else continue
+    Found { puzzle, source } = next_puzzle(
+      group,
+      edit turn.unused,
+      request.grade,
+      listed,
+      may_rescue,
+      edit rng,
+    ) else continue
     prove every word in puzzle.words { not woven.has(word.letters) }
     add_words(edit woven, puzzle)
     found.push(puzzle)
+    sources.push(source)
     turns.push_back(turn)
   }
 
-  found
+  Attempt { puzzles: found, sources }
 }
 
 // `has_rescued` covers the attempts that were dropped too.
-data Search { best: List<Puzzle>, has_rescued: Bool }
+data Search { best: Attempt, has_rescued: Bool }
 
 fn search(request: Request, listed: [Letters], may_rescue: Bool) -> Search {
-  claim all_suit(result.best, request, listed) and result.best.size <= request.count
-  claim has_no_word_twice(result.best)
+  claim all_suit(result.best.puzzles, request, listed) and result.best.puzzles.size <= request.count
+  claim has_no_word_twice(result.best.puzzles)
 
-  var rng = random.new(request.seed), best = List<Puzzle>(), has_rescued = false
+  var rng = random.new(request.seed), best = Attempt {}, has_rescued = false
   for _ in 0..attempts {
     found = attempt(request, listed, may_rescue, edit rng)
-    if found.any(puzzle => puzzle.source == :rescued) { has_rescued = true }
-    if found.size > best.size { best = found }
-    if best.size == request.count { break }
+    if found.sources.has(:rescued) { has_rescued = true }
+    if found.puzzles.size > best.puzzles.size { best = found }
+    if best.puzzles.size == request.count { break }
   }
 
   Search { best, has_rescued }
@@ -182,10 +190,11 @@ fn best_attempt(request: Request, listed: [Letters]) -> List<Puzzle> {
   claim has_no_word_twice(result)
 
   full = search(request, listed, may_rescue: true)
-  if not full.has_rescued { return full.best }
+  if not full.has_rescued { return full.best.puzzles }
   usual = search(request, listed, may_rescue: false).best
-  is_as_good = usual.size >= full.best.size and usual.all(puzzle => puzzle.source == :sampled)
-  if is_as_good { usual } else { full.best }
+  is_as_good =
+    usual.puzzles.size >= full.best.puzzles.size and usual.sources.all(source => source == :sampled)
+  if is_as_good { usual.puzzles } else { full.best.puzzles }
 }
 
 pub spec fn keeps_secrets(found: [Puzzle], names: [Text], readings: [Reading]) -> Bool {

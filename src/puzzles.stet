@@ -16,17 +16,12 @@ const weaves_to_check = 10
 
 pub spec fn letters_of(words: [Word]) -> [Letters] { words.map(word => word.letters) }
 
-// Whether a row is the best that the seed's sample of weaves had, is better than that, or is one
-// that the sample missed when it had none to give.
-pub type Source = sampled | improved | rescued
-
 // A word's position in `words` is its track.
 pub type Puzzle {
   pub readonly theme: Text,
   pub readonly grade: Grade,
   pub readonly words: List<Word>,
   pub readonly tiles: List<Tile>,
-  pub readonly source: Source,
 }
   // Every letter is used once, and each word keeps its own order.
   claim is_weave(@tiles, letters_of(@words))
@@ -62,10 +57,14 @@ fn is_compound(word: Letters, listed: [Letters]) -> Bool {
   not separation.has_one_answer(word, [word], listed)
 }
 
+fn distance_from_aim(weave: [Tile], answer: [Letters], aim: Score) -> Int {
+  (hiding.score(tiles.row(weave), answer) - aim).abs()
+}
+
 // The positions of the weaves, from the one whose score is nearest the aim to the furthest.
 fn ranking(weaves: [List<Tile>], answer: [Letters], aim: Score) -> List<Int> {
-  misses = weaves.map(weave => (hiding.score(tiles.row(weave), answer) - aim).abs())
-  List.filled_by(weaves.size, at => at).sorted_by(at => misses[at])
+  distances = weaves.map(weave => distance_from_aim(weave, answer, aim))
+  List.filled_by(weaves.size, at => at).sorted_by(at => distances[at])
 }
 
 // The clean weave with one answer that's nearest the aim, or the first of them in a tie. Returns
@@ -96,6 +95,37 @@ fn best_weave(
   none
 }
 
+// How a row compares with what the seed's random sample of weaves had to give.
+pub type Source =
+  | sampled   // It's the sample's best.
+  | improved  // The sample missed it, and it beats the sample's best.
+  | rescued   // The sample missed it, and had no row of its own.
+
+fn choose_weave(
+  answer: [Letters],
+  grade: Grade,
+  listed: [Letters],
+  edit rng: random.Rng,
+) -> (List<Tile>, Source)? {
+  proved require all_differ(answer)
+
+  aim = grade.aim
+  sample = weaving.sample(answer, grade.longest_piece, edit rng)
+  missed = weaving.missed_by(sample, answer, grade.longest_piece)
+  sampled = best_weave(sample, answer, aim, listed, weaves_to_check) else {
+    if missed.is_empty() { return none }
+    return (try best_weave(sample + missed, answer, aim, listed, weaves_to_check), :rescued)
+  }
+
+  // The sample's row wins a tie. Every weave that beats it is checked, however many there are.
+  to_beat = distance_from_aim(sampled, answer, aim)
+  better = missed.filter(weave => distance_from_aim(weave, answer, aim) < to_beat)
+  improved = best_weave(better, answer, aim, listed, better.size) else return (sampled, :sampled)
+  (improved, :improved)
+}
+
+pub data Found { puzzle: Puzzle, source: Source }
+
 // Returns none if no weave was found that fits on a line, suits the grade, spells nothing rude and
 // has one answer.
 pub fn make(
@@ -104,13 +134,13 @@ pub fn make(
   grade: Grade,
   listed: [Letters],
   edit rng: random.Rng,
-) -> Puzzle? {
+) -> Found? {
   proved require words.size == grade.word_count
-  claim if result is some(puzzle) {
+  claim if result?.puzzle is some(puzzle) {
     puzzle.theme == theme and puzzle.words == words and puzzle.grade == grade
   }
 
-  claim if result is some(puzzle) {
+  claim if result?.puzzle is some(puzzle) {
     is_only_answer(row_of(puzzle.tiles), letters_of(words), listed)
   }
 
@@ -119,25 +149,6 @@ pub fn make(
   if not weaving.can_weave(answer, grade.longest_piece) { return none }
   if answer.any(word => is_compound(word, listed)) { return none }
 
-  sample = weaving.sample(answer, grade.longest_piece, edit rng)
-  missed = weaving.missed_by(sample, answer, grade.longest_piece)
-  sampled = best_weave(sample, answer, grade.aim, listed, weaves_to_check)
-  if missed.is_empty() {
-    return Puzzle { theme, grade, words, tiles: try sampled, source: :sampled }
-  }
-
-  // The sample comes first, and wins ties, so that a seed keeps its row unless there's a better
-  // one. Nor can missed weaves with second answers crowd that row out.
-  weaves = sample + missed
-  max_checks = if sampled is none { weaves_to_check } else { weaves.size }
-  best = try best_weave(weaves, answer, grade.aim, listed, max_checks)
-  source: Source = if sampled is none {
-    :rescued
-  } else if sampled == best {
-    :sampled
-  } else {
-    :improved
-  }
-
-  Puzzle { theme, grade, words, tiles: best, source }
+  (weave, source) = try choose_weave(answer, grade, listed, edit rng)
+  Found { puzzle: Puzzle { theme, grade, words, tiles: weave }, source }
 }

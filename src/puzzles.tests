@@ -2,10 +2,14 @@ import ./helpers {
   every_weave, longest_shared_piece, named_rude_words, spells_named_rude_word, text_of, words_in,
 }
 
+fn woven(words: [Letters], grade: Grade, listed: [Letters], edit rng: random.Rng) -> Puzzle? {
+  chosen = words.map(word => word_list.parse_word(text_of(word)))
+  make("Things", chosen, grade, listed, edit rng)?.puzzle
+}
+
 fn puzzle_of(words: Str, grade: Grade, others: Str = "") -> Puzzle? {
   var rng = random.new(1)
-  chosen = words.words().map(word => word_list.parse_word(word))
-  make("Things", chosen, grade, words_in("{words} {others}"), edit rng)
+  woven(words_in(words), grade, words_in("{words} {others}"), edit rng)
 }
 
 test "a medium puzzle has the best score of any weave that it may use" {
@@ -61,8 +65,7 @@ test "a row is the clean weave that best suits its grade, if there's any" (
 
   // With nothing listed, no weave has a second answer.
   var rng = random.new(1)
-  found =
-    make("Things", words.map(word => word_list.parse_word(text_of(word))), grade, [], edit rng)
+  found = woven(words, grade, [], edit rng)
   expect (found is none) == (best is none)
   (some(puzzle), some(best_row)) = (found, best) else return
   expect clean.has(puzzle.row())
@@ -121,8 +124,7 @@ test "words with 1,000 weaves or fewer get the clean, fair one that best suits t
     .sorted_by(row => (hiding.score(row, words) - grade.aim).abs())
   unfair = ranked.first_items(unfair_count)
   best = ranked.first_where(row => not unfair.has(row))
-  found =
-    make("Things", words.map(word => word_list.parse_word(text_of(word))), grade, unfair, edit rng)
+  found = woven(words, grade, unfair, edit rng)
   expect found.map(puzzle => (puzzle.score() - grade.aim).abs())
     == best.map(row => (hiding.score(row, words) - grade.aim).abs())
 }
@@ -145,8 +147,7 @@ test "a seed keeps the row from its sample, unless a missed one is fair and bett
   better = missed.filter(row => hiding.score(row, words) > score)
   expect not better.is_empty() and missed.any(row => hiding.score(row, words) == score)
 
-  chosen = berries.words().map(word => word_list.parse_word(word))
-  expect make("Fruit", chosen, :medium, better + ranked[..9], edit rng)?.row() == ranked[9]
+  expect woven(words, :medium, better + ranked[..9], edit rng)?.row() == ranked[9]
   expect rng.next() == same_rng.next()  // So the rest of the page is the same too.
 }
 
