@@ -1,4 +1,6 @@
+import random
 import ./helpers { SmallWord, every_answer, longest_shared_piece, spelled, text_of, words_in }
+import ./word_list { Letters }
 
 const themes: Str = embed "../examples/themes.txt"
 
