@@ -1,12 +1,13 @@
 // The command: reads the list, makes one set of puzzles, and writes it out.
 import cli
 import io
-import system { Disk }
+import ./failures { Failure }
 import ./grades { Grade }
 import ./hint_sheet
-import ./hints { HintKind }
+import ./hints { Hint, HintKind }
 import ./key
 import ./listing
+import ./page_files { Page, Target }
 import ./puzzle_sets { PuzzleSet, Request }
 import ./puzzles
 import ./sheet
@@ -14,7 +15,6 @@ import ./titles { Title }
 import ./word_list { Group, WordList }
 
 const usual_count = 6
-const page_start = "<svg"
 
 // A fresh seed is short enough to copy from a printed page.
 const fresh_seeds = 100_000
@@ -44,7 +44,13 @@ Options is cli.Cli {
   hint as "--hint KIND"
 }
 
-type Failure = bad_input(Text) | too_few(Text) | lost_output(Text)
+// The pages that were asked for, in the order that they're saved. The hint sheet is last, so that
+// its failure can't leave a new sheet beside an old key.
+fn Options.targets(self) -> List<Target> {
+  [(Page.sheet, @sheet), (Page.key, @key), (Page.hint_sheet, @hint_sheet)].filter_map(
+    ((page, file)) => Target { page, file: try file }
+  )
+}
 
 // A run makes one set, from all of the text that it read, and that set goes to every output.
 claim before puzzle_sets.make(_, _) { not puzzle_sets.make called }
@@ -65,9 +71,9 @@ claim before hints.make(_, _, _) { not hints.make called }
 claim before hint_sheet.svg(_, row_hints) { hints.make returned row_hints }
 claim before listing.text(_, row_hints) { row_hints.is_empty() or hints.make returned row_hints }
 
-// The only way that a file is changed is by `save`, and only `run` calls that.
-claim never uses files except [files.read, save]
-claim never uses save except [run]
+// The only way that a file is changed is by `page_files.save`, and only `run` leads to that.
+claim never uses files except [files.read, page_files.save]
+claim never uses page_files.save except [run]
 
 fn read_title(option: cli.AnyText?) -> Title? {
   typed = try option
@@ -118,109 +124,36 @@ fn make_set(list: WordList, own_title: Title?, options: Options) -> PuzzleSet {
   set
 }
 
-fn check_separate(one: cli.File?, other: cli.File?) {
-  claim if succeeds and one is some(first) and other is some(second) {
-    io.is_same_file(first.path(), second.path()) returned false
+fn draw(page: Page, set: PuzzleSet, row_hints: [Hint]) -> Text {
+  match page {
+    :sheet => sheet.svg(set)
+    :key => key.svg(set)
+    :hint_sheet => hint_sheet.svg(set, row_hints)
   }
-
-  (some(first), some(second)) = (one, other) else return
-
-  // `is_within` also catches two names for a file that doesn't exist yet.
-  is_clash = (io.is_same_file(first.path(), second.path())
-      or io.is_within(first.path(), second.path())) catch e {
-    fail Failure.bad_input("{e}")
-  }
-
-  if is_clash {
-    fail Failure.bad_input("\"{first.text()}\" and \"{second.text()}\" have to be separate files")
-  }
-}
-
-fn check_hint_sheet_is_separate(options: Options) {
-  check_separate(options.sheet, options.hint_sheet)
-  check_separate(options.key, options.hint_sheet)
-}
-
-// /dev/stdout leads to an ordinary file if the output is sent to one. But a save doesn't follow
-// such a link, and only adds to the stream.
-fn is_stream(path: Path) -> Bool {
-  io.stat_no_follow(path)?.kind == :link and Disk.save_target(path) is :same
-}
-
-// Whether saving a page here would replace anything but an empty file or an earlier page.
-fn would_lose_file(path: Path) -> Bool {
-  stat = io.stat(path) else return false
-  if stat.kind != :file or stat.size == 0 or is_stream(path) { return false }
-  start = io.open(path).read_exact(0, page_start.size) else return true
-  start != page_start.bytes
-}
-
-fn check_replaceable(page: cli.File?) {
-  claim if succeeds and page is some(file) { would_lose_file(file.path()) returned false }
-
-  file = page else return
-  would_lose = would_lose_file(file.path()) catch e { fail Failure.bad_input("{e}") }
-  if would_lose {
-    fail Failure.bad_input("\"{file.text()}\" isn't an SVG page, so it won't be replaced")
-  }
-}
-
-fn save(file: cli.File, picture: Str) {
-  io.save_or_print(file.path(), add => add(picture)) catch e { fail Failure.lost_output("{e}") }
 }
 
 fn run(options: Options) {
   // Nothing is saved until it's been found not to be the list.
-  claim before save(file, _) {
-    any check_separate(one, other) returned _ { one == options.list and other == file }
-  }
+  claim before page_files.save(file, _) { page_files.check_separate(options.list, file) returned _ }
 
   // Nor until it's been found that no other file would be lost, such as another list.
-  claim before save(file, _) {
-    any check_replaceable(page) returned _ { page == file }
-  }
-
-  claim before check_replaceable(_) { not save called }
+  claim before page_files.save(file, _) { page_files.check_replaceable(file) returned _ }
+  claim before page_files.check_replaceable(_) { not page_files.save called }
 
   own_title = read_title(options.title)
-  check_separate(options.list, options.sheet)
-  check_separate(options.list, options.key)
-  check_separate(options.list, options.hint_sheet)
-  check_separate(options.sheet, options.key)
-  check_hint_sheet_is_separate(options)
+  targets = options.targets()
+  page_files.check_all_separate(options.list, targets)
 
   list = read_list(options.list)
   set = make_set(list, own_title, options)
   row_hints = if options.hint is some(kind) { hints.make(kind, set, list) } else { [] }
 
-  check_replaceable(options.sheet)
-  check_replaceable(options.key)
-  check_replaceable(options.hint_sheet)
-  if options.sheet is some(file) { save(file, sheet.svg(set)) }
-
-  // A link to a new file, or a name on a disk that ignores capitals, only clashes once it exists.
-  check_separate(options.sheet, options.key)
-  if options.key is some(file) { save(file, key.svg(set)) }
-
-  // This is saved last, so that its failure can't leave a new sheet beside an old key.
-  check_hint_sheet_is_separate(options)
-  if options.hint_sheet is some(file) { save(file, hint_sheet.svg(set, row_hints)) }
+  page_files.save_all(targets, page => draw(page, set, row_hints))
   io.write_stdout(listing.text(set, row_hints)) catch e { fail Failure.lost_output("{e}") }
-}
-
-fn report_error(exit_code: u8, message: Str) -> u8 {
-  io.report(exit_code, "weave: {system.unquoted_line(message)}")
 }
 
 fn main() -> u8 {
   options = cli.read<Options>("weave") catch e { return cli.report(e) }
-  run(options) catch failure {
-    return match failure {
-      :too_few(message) => report_error(1, message)
-      :bad_input(message) => report_error(2, message)
-      :lost_output(message) => report_error(3, message)
-    }
-  }
-
+  run(options) catch failure { return failure.report() }
   0
 }

@@ -148,22 +148,22 @@ data OldFile { beginning: Beginning, rest: List<u8> } where rest.size <= 8
 fn OldFile.contents(self) -> List<u8> { concat([@beginning.text, @rest]) }
 
 // What's there before a page is saved, and how the command line names it.
-data Target { before: OldFile?, is_linked: Bool, is_named_svg: Bool }
+data Destination { before: OldFile?, is_linked: Bool, is_named_svg: Bool }
 
 test "only an empty file or a page is replaced, and any other stops the whole run" (
-  targets: [Target; 3],
+  destinations: [Destination; 3],
 ) with scenarios {
   with_list("Pets: cat, dog\n", () => {
     var command = "list --hint starts", files = List<Text>(), refused = List<Text>()
     for at, option in ["sheet", "key", "hint-sheet"] {
-      target = targets[at]
-      file = option + if target.is_named_svg { ".svg" } else { ".txt" }
-      name = if target.is_linked { "to-{file}" } else { file }
-      if target.is_linked {
+      destination = destinations[at]
+      file = option + if destination.is_named_svg { ".svg" } else { ".txt" }
+      name = if destination.is_linked { "to-{file}" } else { file }
+      if destination.is_linked {
         file_details.make_symlink_below(io.Folder.open_to_edit("."), name, file)
       }
 
-      if target.before?.contents() is some(contents) {
+      if destination.before?.contents() is some(contents) {
         scenarios.write_file(file, contents)
         if not contents.is_empty() and not contents.starts_with("<svg") { refused.push(name) }
       }
@@ -176,7 +176,7 @@ test "only an empty file or a page is replaced, and any other stops the whole ru
     if refused.first() is some(name) {
       expect outcome == not_a_page(name)
       expect files.map(file => scenarios.read_file_bytes(file))
-        == targets.map(target => target.before?.contents())
+        == destinations.map(destination => destination.before?.contents())
     } else {
       expect outcome.exit_code == 0 and files.all(file => saved(file).contains("1. Pets"))
     }
