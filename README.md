@@ -106,7 +106,7 @@ give it away. A `#` begins a comment, unless it's straight before a digit or aft
 No expert row can be made from three words with the same first letter, or the same last one, so a
 group of plurals needs an easier grade.
 
-The hiding score is the percentage of possible giveaways that a row avoids. A giveaway is two
+The hiding score is the percentage of possible telltales that a row avoids. A telltale is two
 successive letters of a word side by side (its first two count twice), or three on a steady beat,
 such as every second tile. If the grade allows 1,000 weaves or fewer of a row's words, all of them
 are scored. With more, a random sample of up to 1,000 is.

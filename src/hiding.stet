@@ -26,8 +26,9 @@ fn shows_on_a_beat(row: [Char], piece: [Char]) -> Bool {
   false
 }
 
-// For each thing that could give the word away, whether the row shows it.
-fn giveaways(row: [Char], word: [Char]) -> List<Bool> {
+// A telltale is a piece of a word that catches the eye. For each that the word has, this says
+// whether the row shows it.
+fn telltales(row: [Char], word: [Char]) -> List<Bool> {
   var found = List<Bool>()
   for end in 2..=word.size { found.push(shows(row, word[end - 2..end], 1)) }
   for end in 3..=word.size { found.push(shows_on_a_beat(row, word[end - 3..end])) }
@@ -37,10 +38,10 @@ fn giveaways(row: [Char], word: [Char]) -> List<Bool> {
   found
 }
 
-// The percentage of possible giveaways that the row avoids.
+// The percentage of possible telltales that the row avoids.
 pub fn score(row: [Char], words: [Letters]) -> Score {
   require words.size > 0
 
-  possible = words.flat_map(word => giveaways(row, word))
+  possible = words.flat_map(word => telltales(row, word))
   100 * possible.count(is_shown => not is_shown) / possible.size
 }

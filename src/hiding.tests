@@ -7,7 +7,7 @@ test "words laid end to end score nothing" (first: SmallWord, second: SmallWord)
 }
 
 test "taking strict turns hides less than an uneven weave" {
-  expect score_of("TMIOGUESRE", "TIGER MOUSE") == 62  // It shows all 6 beats, of 16 giveaways.
+  expect score_of("TMIOGUESRE", "TIGER MOUSE") == 62  // It shows all 6 beats, of 16 telltales.
   expect score_of("TMIGOEUSRE", "TIGER MOUSE") == 87  // It shows IG and US.
 }
 
@@ -16,7 +16,7 @@ test "showing a word's first pair costs twice what a later one does" {
   expect score_of("CA.T", "CAT") == 50
 }
 
-test "every third letter is a giveaway, but every fourth isn't" {
+test "every third letter is a telltale, but every fourth isn't" {
   expect score_of("C..A..T", "CAT") == 75
   expect score_of("C...A...T", "CAT") == 100
 }

@@ -25,7 +25,8 @@ pub spec fn is_true(hint: Hint, answer: [Word]) -> Bool {
   }
 }
 
-pub spec fn keeps_secret(hint: Hint, answer: [Word]) -> Bool {
+// The player still has to work some of the answer out.
+pub spec fn withholds_answer(hint: Hint, answer: [Word]) -> Bool {
   match hint {
     :blanks(patterns) => patterns.size == answer.size
       and every at, word in answer { is_half_blank(patterns[at], word) }
@@ -34,7 +35,7 @@ pub spec fn keeps_secret(hint: Hint, answer: [Word]) -> Bool {
 }
 
 fn hint_for(answer: [Word], kind: HintKind, group: [Word], edit rng: random.Rng) -> Hint {
-  claim is_true(result, answer) and keeps_secret(result, answer)
+  claim is_true(result, answer) and withholds_answer(result, answer)
   claim if result is :choices(words) {
     every word in words {
       answer.has(word) or (group.has(word) and can_join(word, answer))
@@ -59,7 +60,7 @@ fn hint_for(answer: [Word], kind: HintKind, group: [Word], edit rng: random.Rng)
 pub fn make(kind: HintKind, set: PuzzleSet, list: WordList) -> List<Hint> {
   claim result.size == set.puzzles.size
   claim every at, puzzle in set.puzzles {
-    is_true(result[at], puzzle.words) and keeps_secret(result[at], puzzle.words)
+    is_true(result[at], puzzle.words) and withholds_answer(result[at], puzzle.words)
   }
 
   // The puzzles were drawn from stream 0, so ties among decoys don't echo the choice of words.

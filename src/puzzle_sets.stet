@@ -12,11 +12,12 @@
 // `search_without` weighs the first, and `make` the other two. When a later reason has the puzzles
 // made again, the earlier ones are weighed again too.
 import ./grades { Grade }
-import ./headings { Reading, gives_away, is_secret }
+import ./giveaways { any_given_away, gives_away, is_given_away, without_giveaways }
 import ./puzzles { Puzzle }
+import ./reading { Reading }
 import ./search { Search, has_no_word_twice, is_fair, is_from }
 import ./titles { Title }
-import ./word_list { Group, WordList }
+import ./word_list { Group, Word, WordList }
 
 pub data Request {
   groups: List<Group>,
@@ -37,23 +38,22 @@ pub fn PuzzleSet.title(self) -> Text {
 // This is on every page, so that a key can be matched to its sheet, and the set made again.
 pub fn PuzzleSet.label(self) -> Text { "{@grade.name}, seed {@seed}" }
 
-pub spec fn keeps_secrets(found: [Puzzle], names: [Text], readings: [Reading]) -> Bool {
-  every puzzle in found {
-    every word in puzzle.words { is_secret(word.letters, names, readings) }
+fn words_of(found: [Puzzle]) -> List<Word> {
+  claim every puzzle in found {
+    every word in puzzle.words { result.has(word) }
   }
-}
 
-fn is_spoiled(found: [Puzzle], names: [Text], readings: [Reading]) -> Bool {
-  claim result == not keeps_secrets(found, names, readings)
-
-  not headings.are_secret(found.flat_map(puzzle => puzzle.words), names, readings)
+  found.flat_map(puzzle => puzzle.words)
 }
 
 // The seed's puzzles from just the words that none of the names gives away.
 fn search_without(names: [Text], readings: [Reading], base: Search) -> List<Puzzle> {
-  claim base.allows(result) and keeps_secrets(result, names, readings)
+  claim base.allows(result)
+  claim every puzzle in result {
+    every word in puzzle.words { not is_given_away(word.letters, names, readings) }
+  }
 
-  var narrowed = Search { ..base, groups: headings.without_giveaways(base.groups, names, readings) }
+  var narrowed = Search { ..base, groups: without_giveaways(base.groups, names, readings) }
   full = narrowed.run()
 
   // Only a rescued row changes the words that come after it. An improved one just takes its place.
@@ -87,7 +87,9 @@ pub fn make(list: WordList, request: Request) -> PuzzleSet {
   // Nor has the leader's own title.
   claim result.own_title == request.own_title
   claim if result.own_title is some(title) {
-    keeps_secrets(result.puzzles, [title.text], Reading.all)
+    every puzzle in result.puzzles {
+      every word in puzzle.words { not gives_away(title.text, word.letters, Reading.all) }
+    }
   }
 
   Request { groups, grade, count, seed, own_title } = request
@@ -98,13 +100,13 @@ pub fn make(list: WordList, request: Request) -> PuzzleSet {
   if own_title is some(title) { all_names.push(title.text) }
 
   var found = search_without(group_names, [:as_written], base)
-  if is_spoiled(found, all_names, [:as_written]) {
+  if any_given_away(words_of(found), all_names, [:as_written]) {
     found = search_without(all_names, [:as_written], base)
   }
 
-  if is_spoiled(found, all_names, Reading.all) {
+  if any_given_away(words_of(found), all_names, Reading.all) {
     found = search_without(group_names, Reading.all, base)
-    if is_spoiled(found, all_names, Reading.all) {
+    if any_given_away(words_of(found), all_names, Reading.all) {
       found = search_without(all_names, Reading.all, base)
     }
   }

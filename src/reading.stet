@@ -20,3 +20,24 @@ pub fn contains(letters: [Char], word: [Char]) -> Bool {
 
   false
 }
+
+const okina = 'ʻ'
+
+// The ways that a reader might take a name.
+pub table Reading | ampersand: Str | skips_okina: Bool {
+  as_written      | "&"            | false
+  without_okina   | "&"            | true
+  aloud           | "AND"          | true
+}
+
+pub fn Reading.word_letters(self, word: [Char]) -> Letters {
+  // A word that's all ʻokinas keeps them, since an empty one would be in every name.
+  if not @skips_okina or word.all(letter => letter == okina) { return plain(word) }
+  plain(word.filter(letter => letter != okina))
+}
+
+// Just the plain letters of a name, so that its spaces and punctuation can't hide a word.
+pub fn Reading.name_letters(self, name: Str) -> Letters {
+  spelling = word_list.spelling_of(name.replace("&", @ampersand))
+  @word_letters(spelling.char_list().filter(word_list.gets_tile))
+}

@@ -43,6 +43,6 @@ test "whatever gets no tile in an entry hides nothing in a name" {
     between = Char.of(u32(code)) else panic("it's below the surrogates")
     word = word_list.parse_word("hi{between}fi") catch _ { continue }
     if word.letters != "HIFI".char_list() { continue }
-    expect not are_secret([word], ["My hi{between}fi"], Reading.all)
+    expect any_given_away([word], ["My hi{between}fi"], Reading.all)
   }
 }
