@@ -171,3 +171,13 @@ pub fn read_drawing(svg: Str) -> Drawing {
   expect offset is none and drawing.frame.remove(0).fill == "white"
   drawing
 }
+
+// Each band of shapes is on the paper, and wholly below the one before it.
+pub fn expect_stacked(bands: [List<Shape>]) {
+  var bottom = 0
+  for band in bands {
+    expect band.filter(shape => not printable.encloses(shape.area)).is_empty()
+    expect band.filter(shape => shape.area.top <= bottom).is_empty()
+    bottom = band.map(shape => shape.area.bottom).max() else panic("nothing was drawn")
+  }
+}

@@ -6,6 +6,8 @@ import ./puzzle_sets { PuzzleSet, Request }
 import ./tiles { Tile }
 import ./word_list { Letters }
 
+pub const themes: Str = embed "../examples/themes.txt"
+
 // With only three letters, generated words often repeat and share them.
 pub table FewLetters | letter: Char {
   a                  | 'A'
@@ -80,9 +82,9 @@ pub fn every_answer(row: [Char], listed: [Letters]) -> List<List<Text>> {
   found.keys()
 }
 
-pub fn set_of(text: Str, grade: Grade) -> PuzzleSet {
+pub fn set_of(text: Str, grade: Grade, count: Size = 8, seed: u32 = 1) -> PuzzleSet {
   list = word_list.parse(text)
-  puzzle_sets.make(list, Request { groups: list.groups, grade, count: 8, seed: 1 })
+  puzzle_sets.make(list, Request { groups: list.groups, grade, count, seed })
 }
 
 const different_letters = "ABCDEFGHIJKLMNOPQRSTUVWXYZÄÖÜÉ"

@@ -1,10 +1,8 @@
-import ./drawings { Shape, printable, read_drawing }
-import ./helpers { set_of, set_with }
+import ./drawings { Shape, expect_stacked, printable, read_drawing }
+import ./helpers { set_of, set_with, themes }
 import ./hints { HintKind }
 import ./typed_lists { Entry }
 import ./word_list
-
-const themes: Str = embed "../examples/themes.txt"
 
 data HintPage { frame: List<Shape>, example: List<Shape>, slots: List<List<Shape>> }
 
@@ -173,14 +171,8 @@ fn expect_tidy(drawing: HintPage) {
     expect not drawing.frame.any(other => other.area.overlaps(shape.area))
   }
 
-  var bottom = 0
-  for band in bands {
-    expect band
-      .filter(shape => not printable.encloses(shape.area) or shape.area.top <= bottom)
-      .is_empty()
-    bottom = band.map(shape => shape.area.bottom).max() else panic("nothing was drawn")
-    expect_apart(band)
-  }
+  expect_stacked(bands)
+  for band in bands { expect_apart(band) }
 }
 
 const long_decoys = "{"W".repeat(30)}, {"M ".repeat(30)}, {"Æ".repeat(30)}"

@@ -1,7 +1,5 @@
 import ./grades { Grade }
-import ./helpers { set_of }
-
-const themes: Str = embed "../examples/themes.txt"
+import ./helpers { set_of, themes }
 
 fn choices_in(text: Str) -> List<Text> {
   make(:choices, set_of(text, :medium), word_list.parse(text)).map(hint => hint.text())

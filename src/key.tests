@@ -1,8 +1,6 @@
 import ./drawings { Shape, read_drawing }
 import ./grades { Grade }
-import ./helpers { drawn_letters, set_of }
-
-const themes: Str = embed "../examples/themes.txt"
+import ./helpers { drawn_letters, set_of, themes }
 
 test "each word is on its own level, in its own color, straight above its tiles" {
   set = set_of(themes, each(Grade.all))

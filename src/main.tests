@@ -3,10 +3,9 @@ import file_details
 import shlex
 import server/scenarios { CommandResult, run_command }
 import ./drawings { read_drawing }
-import ./helpers { drawn_letters }
+import ./helpers { drawn_letters, themes }
 import ./page
 
-const themes: Str = embed "../examples/themes.txt"
 const short_list = "Animals: tiger, mouse\nFoods: ice cream, custard\n"
 
 fn with_list(text: Str, scene: fn()) {

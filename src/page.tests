@@ -1,17 +1,12 @@
-import ./drawings { Shape, printable, read_drawing }
+import ./drawings { Shape, expect_stacked, read_drawing }
 import ./grades { Grade }
 import ./helpers { set_with }
 import ./key
 import ./puzzle_sets { PuzzleSet }
 import ./sheet
 
-fn is_above(upper: [Shape], lower: [Shape]) -> Bool {
-  bottom = upper.map(shape => shape.area.bottom).max() else panic("nothing was drawn")
-  not lower.is_empty() and lower.all(shape => bottom <= shape.area.top)
-}
-
 fn expect_tidy_slot(shapes: [Shape], tile_count: Size) {
-  expect is_above(shapes[..1], shapes[1..])  // The caption comes first.
+  expect_stacked([copy shapes[..1], copy shapes[1..]])  // The caption comes first.
 
   // The tiles are level and apart, and each has a letter that's at least 2.5 mm tall.
   tiles = shapes.filter(shape => shape.kind == :rect).map(shape => shape.area)
@@ -29,14 +24,8 @@ fn expect_tidy_page(picture: Str, puzzle_count: Size, tile_count: Size) {
 
   // From the top, there's the title, the advice, a rule, each slot and the label.
   [title, advice, rule, label] = drawing.frame else panic("the frame has changed")
-  var bands: List<List<Shape>> = [[title], [advice], [rule]]
-  bands.append(drawing.slots)
-  bands.push([label])
-  for at, band in bands {
-    expect band.filter(shape => not printable.encloses(shape.area)).is_empty()
-    expect at == 0 or is_above(bands[at - 1], band)
-  }
-
+  header: List<List<Shape>> = [[title], [advice], [rule]]
+  expect_stacked(header + drawing.slots + [[label]])
   for slot in drawing.slots { expect_tidy_slot(slot, tile_count) }
 }
 

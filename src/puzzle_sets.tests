@@ -1,13 +1,8 @@
 import random
-import ./helpers { SmallWord, every_answer, longest_shared_piece, spelled, text_of, words_in }
-import ./word_list { Letters }
-
-const themes: Str = embed "../examples/themes.txt"
-
-fn set_from(text: Str, grade: Grade, count: Size, seed: u32) -> List<Puzzle> {
-  list = word_list.parse(text)
-  make(list, Request { groups: list.groups, grade, count, seed }).puzzles
+import ./helpers {
+  SmallWord, every_answer, longest_shared_piece, set_of, spelled, text_of, themes, words_in,
 }
+import ./word_list { Letters }
 
 // Each group's words, from a list in plain English. This doesn't use the parser, so that a word
 // which that lost would still count as a second answer here.
@@ -55,7 +50,7 @@ fn expect_rules(found: [Puzzle], grade: Grade, text: Str) {
 test "a real list fills a sheet at each grade, by the rules" {
   set_time_limit(120s)  // The model that deals out the letters is slow on three words.
   grade = each(Grade.all)
-  found = set_from(themes, grade, 8, u32(each(0..3)))
+  found = set_of(themes, grade, 8, u32(each(0..3))).puzzles
   expect found.size == 8
   expect_rules(found, grade, themes)
 }
@@ -71,7 +66,7 @@ test "the rules hold for words that are easily confused" (
   seed: u32,
 ) {
   text = "First:\n{entries(first)}\nSecond:\n{entries(second)}"
-  expect_rules(set_from(text, grade, 3, seed), grade, text)
+  expect_rules(set_of(text, grade, 3, seed).puzzles, grade, text)
 }
 
 // Many of these have no weave at all, and a search that's slow to see that runs out of time.
@@ -83,38 +78,35 @@ test "words that share a beginning, a middle or an end are woven, or soon given 
     stem[..place] + common + stem[place..]
   })
 
-  found = set_from("1920s: {words.join(",")}", grade, 1, 1)
+  found = set_of("1920s: {words.join(",")}", grade, 1, 1).puzzles
   if grade != :expert and common != "SS" { expect found.size == 1 }
 }
 
 test "the groups take turns" {
-  found = set_from(themes, :easy, 6, u32(each(0..3)))
+  found = set_of(themes, :easy, 6, u32(each(0..3))).puzzles
   expect found.map(puzzle => puzzle.theme).sorted()
     == ["Animals", "Animals", "Flowers", "Flowers", "Foods", "Foods"]
 }
 
 test "a group that runs out leaves its turns to the others" {
-  found = set_from(
-    "Empty:\nLone: zebra\nPets: cat, dog\nFoods: pie, jam, bun, egg, ham, fig",
-    :easy,
-    8,
-    1,
-  )
+  text = "Empty:\nLone: zebra\nPets: cat, dog\nFoods: pie, jam, bun, egg, ham, fig"
+  found = set_of(text, :easy).puzzles
   expect found.map(puzzle => puzzle.theme).sorted() == ["Foods", "Foods", "Foods", "Pets"]
 }
 
 test "a word that's in two groups is woven only once" {
-  expect set_from("Foods: turkey, bread\nBirds: turkey, goose", :easy, 2, 1).size == 1
+  expect set_of("Foods: turkey, bread\nBirds: turkey, goose", :easy, 2, 1).puzzles.size == 1
 }
 
 test "a short list is paired so that no word is stranded" {
   // OX can only go with TIGER.
-  expect set_from("Animals: ox, tiger, elephant, kangaroo", :medium, 2, u32(each(0..10))).size == 2
+  set = set_of("Animals: ox, tiger, elephant, kangaroo", :medium, 2, u32(each(0..10)))
+  expect set.puzzles.size == 2
 }
 
 test "the seed decides the set" {
-  expect set_from(themes, :easy, 2, 1) == set_from(themes, :easy, 2, 1)
-  expect set_from(themes, :easy, 2, 1) != set_from(themes, :easy, 2, 2)
+  expect set_of(themes, :easy, 2, 1).puzzles == set_of(themes, :easy, 2, 1).puzzles
+  expect set_of(themes, :easy, 2, 1).puzzles != set_of(themes, :easy, 2, 2).puzzles
 }
 
 // A piece of a phrase, as a name and an entry might each have it.

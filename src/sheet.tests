@@ -1,7 +1,5 @@
 import ./drawings { read_drawing }
-import ./helpers { drawn_letters, set_of }
-
-const themes: Str = embed "../examples/themes.txt"
+import ./helpers { drawn_letters, set_of, themes }
 
 test "each puzzle gets its row of tiles, all alike, and a line for each word" {
   set = set_of("Animals: tiger, mouse, panda\nFoods: bread, honey, apple", :hard)
