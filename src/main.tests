@@ -7,19 +7,54 @@ import ./helpers { drawn_letters, themes }
 import ./page
 
 const short_list = "Animals: tiger, mouse\nFoods: ice cream, custard\n"
+const christmas = "Christmas: mince pie, holly\n"
+const garden_birds = "Birds: owl, wren, robin, sparrow, blackbird, magpie\n"
+const hawaii_trip = "Hawaiʻi trip: Hawaii, ukulele, volcano, surf, hula, mango\n"
 
+const every_page = "--sheet sheet.svg --key key.svg --hint starts --hint-sheet hints.svg"
+
+// The machine begins with one file, named "list".
 fn with_list(text: Str, scene: fn()) {
   scenarios.run(main, autostart: false, files: [("list", text)], scene)
+}
+
+fn run_titled(title: Str, options: Str) -> CommandResult {
+  run_command("list {shlex.join(["--title", title])} {options}")
+}
+
+// All that's printed for a page with one puzzle.
+fn printout(
+  seed: Int,
+  theme: Str,
+  row: Str,
+  answer: Str,
+  grade: Grade = :medium,
+  own_title: Str? = none,
+) -> CommandResult {
+  count = if grade is :easy | :medium { "Two" } else { "Three" }
+  title = own_title else "{count} Words in One Line"
+  first_line = "{title} ({grade.name}, seed {seed})"
+  CommandResult { stdout: "{first_line}\n\n1. {theme}\n   {row}\n\nAnswers\n1. {answer}\n" }
 }
 
 fn refusal(exit_code: u8, message: Str) -> CommandResult {
   CommandResult { exit_code, stderr: "weave: {message}\n" }
 }
 
+fn saved(file: Str) -> Text {
+  scenarios.read_file(file) else panic("the page wasn't saved")
+}
+
 fn rows_in(file: Str) -> List<List<Char>> {
-  picture = scenarios.read_file(file) else panic("the page wasn't saved")
-  drawn_letters(picture)
+  drawn_letters(saved(file))
     .map(slot => slot.filter(each => each.color == page.ink).map(each => each.letter))
+}
+
+// What each slot of a saved page says, apart from its single letters.
+fn captions_in(file: Str) -> List<Text> {
+  read_drawing(saved(file)).slots.map(shapes => {
+    shapes.map(shape => shape.text).filter(text => text.char_count() > 1).join(" ")
+  })
 }
 
 test "prints the rows and then their answers" with scenarios {
@@ -106,7 +141,7 @@ test "a list that can't be used is explained" with scenarios {
 test "saves the sheet, or says why it couldn't" with scenarios {
   with_list(short_list, () => {
     expect run_command("list --seed 1 --sheet sheet.svg") == run_command("list --seed 1")
-    expect scenarios.read_file("sheet.svg")?.contains(">medium, seed 1<") == true
+    expect saved("sheet.svg").contains(">medium, seed 1<")
     expect run_command("list --sheet missing/sheet.svg").exit_code == 3
   })
 }
@@ -189,14 +224,6 @@ test "the key has the same rows as its sheet, even with no seed" with scenarios 
   })
 }
 
-// What each slot of a saved page says, apart from its single letters.
-fn captions_in(file: Str) -> List<Text> {
-  picture = scenarios.read_file(file) else panic("the page wasn't saved")
-  read_drawing(picture).slots.map(shapes => {
-    shapes.map(shape => shape.text).filter(text => text.char_count() > 1).join(" ")
-  })
-}
-
 test "the printout, the sheet and the key agree, and only the sheet has no answers" with scenarios {
   grade = each(Grade.all)
   with_list(themes, () => {
@@ -212,9 +239,7 @@ test "the printout, the sheet and the key agree, and only the sheet has no answe
     expect captions_in("key.svg") == List.filled_by(6, at => "{headings[at]}: {answers[at]}")
 
     label = printed[0].cut('(').1?.trim_suffix(")") else panic("there's no label")
-    expect ["sheet.svg", "key.svg"].all(
-      file => scenarios.read_file(file)?.contains(">{label}<") == true
-    )
+    expect ["sheet.svg", "key.svg"].all(file => saved(file).contains(">{label}<"))
   })
 }
 
@@ -233,12 +258,6 @@ test "the key doesn't overwrite the sheet" with scenarios {
       == refusal(2, "\"a.svg\" and \"./a.svg\" have to be separate files")
     expect scenarios.read_file("a.svg") is none
   })
-}
-
-// All that's printed for a medium page with one puzzle.
-fn printout(seed: Int, theme: Str, row: Str, answer: Str) -> CommandResult {
-  title = "Two Words in One Line (medium, seed {seed})"
-  CommandResult { stdout: "{title}\n\n1. {theme}\n   {row}\n\nAnswers\n1. {answer}\n" }
 }
 
 test "a weave that spells something rude gives way to a clean one" with scenarios {
@@ -272,17 +291,19 @@ test "words with few weaves get their best row" with scenarios {
     ),
   )
   with_list("{theme}: {entries}\n", () => {
-    title = "Three Words in One Line (expert, seed {seed})"
     expect run_command("list --grade expert --seed {seed}")
-      == CommandResult { stdout: "{title}\n\n1. {theme}\n   {row}\n\nAnswers\n1. {answer}\n" }
+      == printout(seed, theme, row, answer, :expert)
   })
 }
 
 test "a seed whose samples gave the best row at a later try keeps its answer" with scenarios {
   with_list("Foods: cranberry, custard, potato\n", () => {
-    expect run_command("list --grade expert --seed 2588").stdout.ends_with(
-      "   C C P R U A S N T B A O R T E A D R T R O Y\n\n"
-        + "Answers\n1. POTATO + CUSTARD + CRANBERRY (hiding score 76)\n"
+    expect run_command("list --grade expert --seed 2588") == printout(
+      2588,
+      "Foods",
+      "C C P R U A S N T B A O R T E A D R T R O Y",
+      "POTATO + CUSTARD + CRANBERRY (hiding score 76)",
+      :expert,
     )
   })
 }
@@ -383,7 +404,7 @@ test "a group is found with any apostrophe, and its heading keeps the first" wit
 }
 
 test "the lengths are printed between the rows and the answers" with scenarios {
-  with_list("Christmas: mince pie, holly\n", () => {
+  with_list(christmas, () => {
     pages = each("", " --sheet sheet.svg --hint-sheet hints.svg --key key.svg")
     expect run_command("list --seed 1 --hint lengths{pages}") == CommandResult {
       stdout: """
@@ -455,8 +476,7 @@ test "the hint sheet has the printed rows and hints, with no other page and no s
     with scenarios {
   with_list(short_list, () => {
     printed = run_command("list --hint starts --hint-sheet hints.svg").stdout.lines()
-    picture = scenarios.read_file("hints.svg") else panic("the page wasn't saved")
-    slots = read_drawing(picture).slots[1..]  // The example comes first.
+    slots = read_drawing(saved("hints.svg")).slots[1..]  // The example comes first.
     expect slots.size == 2
     for at, shapes in slots {
       (heading, row, hint) = (printed[2 + 2 * at], printed[3 + 2 * at], printed[8 + at][3..])
@@ -555,18 +575,6 @@ test "a group that runs out gives fewer decoys, and a row with none gets its sta
         """,
     }
   })
-}
-
-const christmas = "Christmas: mince pie, holly\n"
-const garden_birds = "Birds: owl, wren, robin, sparrow, blackbird, magpie\n"
-const every_page = "--sheet sheet.svg --key key.svg --hint starts --hint-sheet hints.svg"
-
-fn run_titled(title: Str, options: Str) -> CommandResult {
-  run_command("list {shlex.join(["--title", title])} {options}")
-}
-
-fn saved(file: Str) -> Text {
-  scenarios.read_file(file) else panic("the page wasn't saved")
 }
 
 test "my title takes the usual one's place in the printed text" with scenarios {
@@ -688,18 +696,13 @@ test "a word that's in my title isn't woven, whatever its capitals, accents and 
 
 test "an & in my title gives away a word with AND" with scenarios {
   with_list("Food: fish and chips, pie and mash, sausage roll\n", () => {
-    expect run_titled("Fish & Chips Friday", "--seed 1") == CommandResult {
-      stdout: """
-        Fish & Chips Friday (medium, seed 1)
-
-        1. Food
-           P S I A U E A S N A G D E R M O A S L H L
-
-        Answers
-        1. SAUSAGE ROLL + PIE AND MASH (hiding score 84)
-
-        """,
-    }
+    expect run_titled("Fish & Chips Friday", "--seed 1") == printout(
+      1,
+      "Food",
+      "P S I A U E A S N A G D E R M O A S L H L",
+      "SAUSAGE ROLL + PIE AND MASH (hiding score 84)",
+      own_title: "Fish & Chips Friday",
+    )
   })
 }
 
@@ -720,7 +723,7 @@ test "a seed whose answers weren't given away keeps its puzzles" with scenarios 
     (4, "U S K U U L R E L F E", "UKULELE + SURF (hiding score 66)"),
     (6, "U H K U U L L E A L E", "HULA + UKULELE (hiding score 38)"),
   )
-  with_list("Hawaiʻi trip: Hawaii, ukulele, volcano, surf, hula, mango\n", () => {
+  with_list(hawaii_trip, () => {
     expect run_command("list -n 1 --seed {seed}") == printout(seed, "Hawaiʻi trip", row, answer)
   })
 }
@@ -770,7 +773,7 @@ test "a seed's puzzles are made again for a title first, and then for an ʻokina
     (4, "VOLCANO + UKULELE"),  // It wove HAWAII once SURF was left out, but not the reverse.
     (9, "UKULELE + VOLCANO"),  // It wove each once the other was left out, so both are.
   )
-  with_list("Hawaiʻi trip: Hawaii, ukulele, volcano, surf, hula, mango\n", () => {
+  with_list(hawaii_trip, () => {
     expect run_titled("Surf Club", "-n 1 --seed {seed}").stdout.contains("\n1. {answer} (")
   })
 }
