@@ -6,24 +6,24 @@ import ./drawings { read_drawing }
 import ./helpers { drawn_letters, themes }
 import ./page
 
-const short_list = "Animals: tiger, mouse\nFoods: ice cream, custard\n"
-const christmas = "Christmas: mince pie, holly\n"
-const garden_birds = "Birds: owl, wren, robin, sparrow, blackbird, magpie\n"
-const hawaii_trip = "Hawaiʻi trip: Hawaii, ukulele, volcano, surf, hula, mango\n"
+pub const short_list = "Animals: tiger, mouse\nFoods: ice cream, custard\n"
+pub const christmas = "Christmas: mince pie, holly\n"
+pub const garden_birds = "Birds: owl, wren, robin, sparrow, blackbird, magpie\n"
+pub const hawaii_trip = "Hawaiʻi trip: Hawaii, ukulele, volcano, surf, hula, mango\n"
 
-const every_page = "--sheet sheet.svg --key key.svg --hint starts --hint-sheet hints.svg"
+pub const every_page = "--sheet sheet.svg --key key.svg --hint starts --hint-sheet hints.svg"
 
 // The machine begins with one file, named "list".
-fn with_list(text: Str, scene: fn()) {
+pub fn with_list(text: Str, scene: fn()) {
   scenarios.run(main, autostart: false, files: [("list", text)], scene)
 }
 
-fn run_titled(title: Str, options: Str) -> CommandResult {
+pub fn run_titled(title: Str, options: Str) -> CommandResult {
   run_command("list {shlex.join(["--title", title])} {options}")
 }
 
 // All that's printed for a page with one puzzle.
-fn printout(
+pub fn printout(
   seed: Int,
   theme: Str,
   row: Str,
@@ -37,21 +37,21 @@ fn printout(
   CommandResult { stdout: "{first_line}\n\n1. {theme}\n   {row}\n\nAnswers\n1. {answer}\n" }
 }
 
-fn refusal(exit_code: u8, message: Str) -> CommandResult {
+pub fn refusal(exit_code: u8, message: Str) -> CommandResult {
   CommandResult { exit_code, stderr: "weave: {message}\n" }
 }
 
-fn saved(file: Str) -> Text {
+pub fn saved(file: Str) -> Text {
   scenarios.read_file(file) else panic("the page wasn't saved")
 }
 
-fn rows_in(file: Str) -> List<List<Char>> {
+pub fn rows_in(file: Str) -> List<List<Char>> {
   drawn_letters(saved(file))
     .map(slot => slot.filter(each => each.color == page.ink).map(each => each.letter))
 }
 
 // What each slot of a saved page says, apart from its single letters.
-fn captions_in(file: Str) -> List<Text> {
+pub fn captions_in(file: Str) -> List<Text> {
   read_drawing(saved(file)).slots.map(shapes => {
     shapes.map(shape => shape.text).filter(text => text.char_count() > 1).join(" ")
   })
@@ -99,18 +99,6 @@ test "a group that wasn't named can still supply a second answer" with scenarios
   with_list("Fish: catfish, salmon\nPets: cat\nFoods: fish", () => {
     outcome = run_command("list --group Fish")
     expect outcome.exit_code == 1 and outcome.stderr.starts_with("weave: found no puzzles.")
-  })
-}
-
-test "a word that's in a heading isn't woven, but still counts as a second answer" with scenarios {
-  with_list("Afternoon tea: tea, scone\nKitchen: teapot, kettle\nGarden: pot", () => {
-    expect run_command("list").exit_code == 1  // SCONE has no partner, and TEAPOT is TEA + POT.
-  })
-}
-
-test "a group that isn't woven has no heading to give a word away" with scenarios {
-  with_list("Afternoon tea: scone\nDrinks: tea, milk", () => {
-    expect run_command("list --group Drinks").stdout.contains("TEA")
   })
 }
 
@@ -403,89 +391,6 @@ test "a group is found with any apostrophe, and its heading keeps the first" wit
   })
 }
 
-test "the lengths are printed between the rows and the answers" with scenarios {
-  with_list(christmas, () => {
-    pages = each("", " --sheet sheet.svg --hint-sheet hints.svg --key key.svg")
-    expect run_command("list --seed 1 --hint lengths{pages}") == CommandResult {
-      stdout: """
-        Two Words in One Line (medium, seed 1)
-
-        1. Christmas
-           M H I N O C L E P L I Y E
-
-        Hints
-        1. _____ + _____ ___
-
-        Answers
-        1. HOLLY + MINCE PIE (hiding score 81)
-
-        """,
-    }
-  })
-}
-
-test "the starts show each entry's first letter, even after a mark" with scenarios {
-  with_list("Music: ’cello, hi-fi, étude\n", () => {
-    expect run_command("list --grade hard --seed 2 --hint starts") == CommandResult {
-      stdout: """
-        Three Words in One Line (hard, seed 2)
-
-        1. Music
-           É H T C U I E F L L I D E O
-
-        Hints
-        1. ’C____ + É____ + H_-__
-
-        Answers
-        1. ’CELLO + ÉTUDE + HI-FI (hiding score 81)
-
-        """,
-    }
-  })
-}
-
-test "hints change nothing else that's printed, and nor the sheet or the key" with scenarios {
-  (kind, grade) = (each(HintKind.all), each(Grade.medium, :hard))
-  with_list(themes, () => {
-    command = "list --grade {grade.name} --seed 3 -n 3"
-    plain = run_command("{command} --sheet sheet.svg --key key.svg").stdout
-    pages = "--sheet sheet2.svg --key key2.svg --hint-sheet hints.svg"
-    hinted = run_command("{command} --hint {kind.name} {pages}").stdout
-    [title, rows, hint_lines, answers] =
-      hinted.split_text("\n\n") else panic("a section is missing")
-    expect plain == [title, rows, answers].join("\n\n") and hint_lines.lines().size == 4
-    expect rows_in("sheet.svg").size == 3 and rows_in("key.svg").size == 3
-    expect scenarios.read_file("sheet2.svg") == scenarios.read_file("sheet.svg")
-    expect scenarios.read_file("key2.svg") == scenarios.read_file("key.svg")
-  })
-}
-
-test "an unknown kind of hint is refused, and so is a hint sheet with no kind" with scenarios {
-  options =
-    each("--hint riddles", "--hint riddles --hint-sheet hints.svg", "--hint-sheet hints.svg")
-  with_list(short_list, () => {
-    outcome = run_command("list {options} --sheet sheet.svg")
-    expect outcome.exit_code == 2
-      and outcome.stdout == ""
-      and outcome.stderr.replace("--hint-sheet", "").contains("--hint")
-    expect scenarios.read_file("sheet.svg") is none and scenarios.read_file("hints.svg") is none
-  })
-}
-
-test "the hint sheet has the printed rows and hints, with no other page and no seed"
-    with scenarios {
-  with_list(short_list, () => {
-    printed = run_command("list --hint starts --hint-sheet hints.svg").stdout.lines()
-    slots = read_drawing(saved("hints.svg")).slots[1..]  // The example comes first.
-    expect slots.size == 2
-    for at, shapes in slots {
-      (heading, row, hint) = (printed[2 + 2 * at], printed[3 + 2 * at], printed[8 + at][3..])
-      expect shapes.map(shape => shape.text).join("")
-        == heading + (row + hint).replace(" ", "").replace("_", "")
-    }
-  })
-}
-
 test "the hint sheet can't be the list, the sheet or the key" with scenarios {
   other = each("list", "sheet.svg", "key.svg")
   with_list(short_list, () => {
@@ -503,305 +408,6 @@ test "a hint sheet that can't be written leaves a sheet and a key that match" wi
     pages = "--sheet sheet.svg --key key.svg --hint-sheet missing/hints.svg"
     expect run_command("list --hint lengths {pages}").exit_code == 3
     expect rows_in("sheet.svg").size == 2 and rows_in("key.svg") == rows_in("sheet.svg")
-  })
-}
-
-test "the choices are the answer among the decoys that are nearest in length" with scenarios {
-  birds = "Birds: owl, wren, robin, sparrow, blackbird, yellowhammer\n"
-  with_list(birds + "Fish: cod, hake, trout, salmon, haddock, mackerel\n", () => {
-    expect run_command("list --group Birds --count 1 --seed 1 --hint choices") == CommandResult {
-      stdout: """
-        Two Words in One Line (medium, seed 1)
-
-        1. Birds
-           B S L A P C A R K R B I O R W D
-
-        Hints
-        1. BLACKBIRD, ROBIN, SPARROW, YELLOWHAMMER
-
-        Answers
-        1. BLACKBIRD + SPARROW (hiding score 85)
-
-        """,
-    }
-  })
-}
-
-test "another row's answer can be a decoy, and the order ignores spaces and accents"
-    with scenarios {
-  with_list("Treats: ice lolly, éclair, iced bun, fudge\n", () => {
-    expect run_command("list --seed 1 --hint choices") == CommandResult {
-      stdout: """
-        Two Words in One Line (medium, seed 1)
-
-        1. Treats
-           I C I E C L O E D L B L U N Y
-        2. Treats
-           É F C U D L G A I E R
-
-        Hints
-        1. ÉCLAIR, FUDGE, ICED BUN, ICE LOLLY
-        2. ÉCLAIR, FUDGE, ICED BUN, ICE LOLLY
-
-        Answers
-        1. ICED BUN + ICE LOLLY (hiding score 65)
-        2. ÉCLAIR + FUDGE (hiding score 88)
-
-        """,
-    }
-  })
-}
-
-test "a group that runs out gives fewer decoys, and a row with none gets its starts"
-    with scenarios {
-  with_list("Drinks: whisky, stout\nPets: rabbit, hamster, budgie\n", () => {
-    expect run_command("list --seed 1 --hint choices") == CommandResult {
-      stdout: """
-        Two Words in One Line (medium, seed 1)
-
-        1. Drinks
-           W S H T O I U S K T Y
-        2. Pets
-           B H U A M D S G T E I R E
-
-        Hints
-        1. S____ + W_____
-        2. BUDGIE, HAMSTER, RABBIT
-
-        Answers
-        1. STOUT + WHISKY (hiding score 88)
-        2. HAMSTER + BUDGIE (hiding score 86)
-
-        """,
-    }
-  })
-}
-
-test "my title takes the usual one's place in the printed text" with scenarios {
-  longest = "Willow Court Wednesday Morning Puzzle Club, 13 January 2027!"
-  (typed, options, first_line, row, score) = each(
-    ("Friday Club", "--seed 1", "Friday Club (medium, seed 1)", "M H I N O C L E P L I Y E", 81),
-    (
-      " {longest} ",
-      "--grade easy --seed 3",
-      "{longest} (easy, seed 3)",
-      "M I N H O C L E L P Y I E",
-      50,
-    ),
-  )
-  with_list(christmas, () => {
-    expect run_titled(typed, "{options} --sheet sheet.svg --key key.svg") == CommandResult {
-      stdout: "{first_line}\n\n1. Christmas\n   {row}\n\n"
-        + "Answers\n1. HOLLY + MINCE PIE (hiding score {score})\n",
-    }
-  })
-}
-
-test "a title keeps its accents and punctuation" with scenarios {
-  with_list(garden_birds, () => {
-    options = "--grade hard --count 1 --seed 2 {every_page}"
-    expect run_titled(`Café Quiz #3: "Q&A" <part 2>`, options) == CommandResult {
-      stdout: """
-        Café Quiz #3: "Q&A" <part 2> (hard, seed 2)
-
-        1. Birds
-           W B L R A O C K E W B N I R L D
-
-        Hints
-        1. O__ + B________ + W___
-
-        Answers
-        1. OWL + BLACKBIRD + WREN (hiding score 80)
-
-        """,
-    }
-  })
-}
-
-test "a title's white space is tidied" with scenarios {
-  with_list(garden_birds, () => {
-    expect run_titled("  Week 12\n\tat   St. Anne’s ", "--count 2 --seed 5") == CommandResult {
-      stdout: """
-        Week 12 at St. Anne’s (medium, seed 5)
-
-        1. Birds
-           W O R E W N L
-        2. Birds
-           M S A P A G R P I R O E W
-
-        Answers
-        1. WREN + OWL (hiding score 90)
-        2. SPARROW + MAGPIE (hiding score 81)
-
-        """,
-    }
-  })
-}
-
-test "a title that's empty, too long or unprintable is refused, and nothing is saved"
-    with scenarios {
-  (typed, reason) = each(
-    ("", "can't be empty"),
-    (" \t ", "can't be empty"),
-    (
-      "Willow Court Wednesday Morning Puzzle Club, 13 January 2027!!",
-      "can't have over 60 characters",
-    ),
-    ("Friday\u{7}Club", "can't have a control character, or anything else that isn't text"),
-  )
-  with_list(christmas, () => {
-    expect run_titled(typed, every_page) == refusal(2, "--title {reason}")
-    expect ["sheet.svg", "key.svg", "hints.svg"].all(file => scenarios.read_file(file) is none)
-  })
-}
-
-test "each page and its tab have the printed title, and nothing else changes" with scenarios {
-  title = each(
-    "Friday Club",
-    `Café #3: "Q&A" <part 2>`,
-    "</title><g>]]>&amp;",
-    "--Anne's--",
-    "W".repeat(60),
-  )
-  pages = [("sheet.svg", ""), ("hints.svg", ""), ("key.svg", ": Key")]
-  with_list(themes, () => {
-    usual_text = run_command("list --seed 1 {every_page}").stdout
-    usual_pages = pages.map(((file, _)) => read_drawing(saved(file)))
-    expect run_titled(title, "--seed 1 {every_page}")
-      == CommandResult { stdout: title + usual_text.trim_prefix("Two Words in One Line") }
-
-    for at, (file, ending) in pages {
-      (drawing, usual) = (read_drawing(saved(file)), usual_pages[at])
-      expect drawing.name == title + ending and drawing.frame[0].text == title + ending
-      expect usual.name == "Two Words in One Line{ending}" and usual.frame[0].text == usual.name
-      expect drawing.frame[1..] == usual.frame[1..] and drawing.slots == usual.slots
-
-      // The title is between the margins, and above all else.
-      area = drawing.frame[0].area
-      expect 140 <= area.left and area.right <= 1960 and 100 <= area.top and area.bottom <= 240
-      expect (drawing.slots.join([]) + drawing.frame[1..]).all(shape => shape.area.top > 270)
-    }
-  })
-}
-
-test "a word that's in my title isn't woven, whatever its capitals, accents and marks"
-    with scenarios {
-  title = each("Holly's Birthday", "HÖLLY", "Hollywood night", "Mince-pies & sherry")
-  with_list(christmas, () => {
-    outcome = run_titled(title, every_page)
-    expect outcome.exit_code == 1 and scenarios.read_file("sheet.svg") is none
-    expect outcome.stderr.contains("A word that's in a group's name or your title isn't used")
-  })
-}
-
-test "an & in my title gives away a word with AND" with scenarios {
-  with_list("Food: fish and chips, pie and mash, sausage roll\n", () => {
-    expect run_titled("Fish & Chips Friday", "--seed 1") == printout(
-      1,
-      "Food",
-      "P S I A U E A S N A G D E R M O A S L H L",
-      "SAUSAGE ROLL + PIE AND MASH (hiding score 84)",
-      own_title: "Fish & Chips Friday",
-    )
-  })
-}
-
-test "an ʻokina in a heading doesn't hide a word" with scenarios {
-  with_list("Hawaiʻi trip: Hawaii, ukulele, volcano\n", () => {
-    expect run_command("list --seed 1") == printout(
-      1,
-      "Hawaiʻi trip",
-      "U V K O L U C L A N E L O E",
-      "VOLCANO + UKULELE (hiding score 83)",
-    )
-  })
-}
-
-test "a seed whose answers weren't given away keeps its puzzles" with scenarios {
-  (seed, row, answer) = each(
-    (3, "V H O L U C L A N A O", "HULA + VOLCANO (hiding score 77)"),
-    (4, "U S K U U L R E L F E", "UKULELE + SURF (hiding score 66)"),
-    (6, "U H K U U L L E A L E", "HULA + UKULELE (hiding score 38)"),
-  )
-  with_list(hawaii_trip, () => {
-    expect run_command("list -n 1 --seed {seed}") == printout(seed, "Hawaiʻi trip", row, answer)
-  })
-}
-
-test "a titled seed whose answers weren't given away keeps its puzzles" with scenarios {
-  (seed, row) = each(
-    (1, "H G A D R D A V O Y C K"),
-    (3, "C H U A D R D R O C Y K"),
-    (4, "P G I R A E V Y"),
-    (5, "C P U I R R E Y"),
-    (6, "H P A D I D O E C K"),
-  )
-  with_list("Food: fish and chips, pie, peas, gravy, haddock, curry\n", () => {
-    expect run_titled("Fish & Chips, peas", "-n 1 --seed {seed}").stdout.lines()[3] == "   {row}"
-  })
-}
-
-test "a title changes a seed's puzzles only if it has one of their answers" with scenarios {
-  with_list(garden_birds, () => {
-    var kept = 0
-    for seed in 1..=12 {
-      usual = run_command("list -n 1 --seed {seed}").stdout.trim_prefix("Two Words in One Line")
-      titled = run_titled("Robin's Party", "-n 1 --seed {seed}")
-      expect titled.exit_code == 0 and not titled.stdout.contains("ROBIN")
-      if usual.contains("ROBIN") { continue }
-      expect titled.stdout == "Robin's Party{usual}"
-      kept += 1
-    }
-
-    expect 0 < kept < 12
-  })
-}
-
-test "a word that's in my title is still a second answer, and can be a decoy" with scenarios {
-  with_list("Fish: catfish, salmon\nPets: cat\nFoods: fish\nBirds: owl, wren, robin", () => {
-    expect run_titled("Cat show", "--group Fish").exit_code == 1
-    expect run_titled("Robin's Party", "--group Birds --hint choices").stdout
-      .contains("1. OWL, ROBIN, WREN\n")
-  })
-}
-
-test "a seed's puzzles are made again for a title first, and then for an ʻokina" with scenarios {
-  (seed, answer) = each(
-    (3, "HULA + VOLCANO"),     // Nothing was given away.
-    (20, "HULA + VOLCANO"),    // It wove SURF, so just that is left out.
-    (158, "MANGO + VOLCANO"),  // It wove HAWAII, so just that is left out.
-    (4, "VOLCANO + UKULELE"),  // It wove HAWAII once SURF was left out, but not the reverse.
-    (9, "UKULELE + VOLCANO"),  // It wove each once the other was left out, so both are.
-  )
-  with_list(hawaii_trip, () => {
-    expect run_titled("Surf Club", "-n 1 --seed {seed}").stdout.contains("\n1. {answer} (")
-  })
-}
-
-test "a title that has one of a seed's answers gives it other puzzles" with scenarios {
-  with_list(garden_birds, () => {
-    expect run_titled("Robin's Party", "--count 2 --seed 1") == CommandResult {
-      stdout: """
-        Robin's Party (medium, seed 1)
-
-        1. Birds
-           B M L A G A C P K I B I E R D
-        2. Birds
-           S P O A R W R O L W
-
-        Answers
-        1. BLACKBIRD + MAGPIE (hiding score 73)
-        2. SPARROW + OWL (hiding score 68)
-
-        """,
-    }
-  })
-}
-
-test "a group that's drawn on keeps its name's words out, even if it gets no row" with scenarios {
-  with_list("Islands: Hawaii, Samoa, Tahiti\nHawaiʻi trip: surf\n", () => {
-    expect run_command("list --seed 1")
-      == printout(1, "Islands", "T A S H A M I O T I A", "TAHITI + SAMOA (hiding score 77)")
   })
 }
 
