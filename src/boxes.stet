@@ -2,6 +2,7 @@
 import markup
 import ./blanks { Cell, Pattern }
 import ./page
+import ./paper
 
 const largest_box = 110
 
@@ -51,7 +52,7 @@ pub fn draw(patterns: [Pattern], top: Int, max_height: Int) -> List<Html> {
   var shapes = List<Html>()
   var pen = Pen {
     top,
-    width: min(largest_box, page.line_width * box_room / room),
+    width: min(largest_box, paper.line_width * box_room / room),
     height: min(largest_box, max_height),
   }
 

@@ -1,5 +1,6 @@
 // Draws a row's choices on one line or two, all alike, with room to circle each.
 import markup
+import ./lettering
 import ./page
 
 const largest_size = 44
@@ -9,7 +10,7 @@ const gap = 170
 
 // The largest font size at which the choices fit across the page.
 fn fitting_size(line: [Text]) -> Int {
-  page.line_width * 100 / (line.sum(choice => page.widest(choice) + gap) - gap)
+  lettering.fitting_size(line.sum(choice => lettering.greatest_width(choice) + gap) - gap)
 }
 
 fn size_for(lines: [List<Text>], max_height: Int) -> Int {
@@ -35,14 +36,14 @@ pub fn draw(choices: [Text], top: Int, max_height: Int) -> List<Html> {
   line_height = min(2 * size, max_height / lines.size)
   var shapes = List<Html>()
   for index, line in lines {
-    y = top + index * line_height + line_height / 2 + size * 36 / 100
+    y = lettering.baseline(top + index * line_height + line_height / 2, size)
     var used = 0
     for choice in line {
       shapes.push("""
         <text x="{used * size / 100}" y="{y}" font-size="{size}" fill="{page.ink}">{choice}</text>
 
         """)
-      used += page.widest(choice) + gap
+      used += lettering.greatest_width(choice) + gap
     }
   }
 

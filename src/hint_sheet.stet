@@ -5,6 +5,7 @@ import ./choice_lines
 import ./grades { Grade }
 import ./hints { Hint }
 import ./key { Grid }
+import ./lettering
 import ./page
 import ./puzzle_sets { PuzzleSet }
 import ./sheet { Question }
@@ -60,7 +61,7 @@ fn slot(caption: Str, row: [Char], hint: Hint, height: Int) -> Html {
     :choices(words) => choice_lines.draw(words.map(word => word.spelling), top, room)
   }
 
-  caption_size = min(40, page.line_width * 100 / page.widest(caption))
+  caption_size = lettering.caption_size(lettering.greatest_width(caption))
   "{sheet.captioned_row(caption, caption_size, row, tile_height)}{shapes}"
 }
 

@@ -1,5 +1,6 @@
 // The page of answers: each row again, with its words lifted onto colored tracks above it.
 import markup
+import ./lettering
 import ./page { Paint }
 import ./puzzle_sets { PuzzleSet }
 import ./puzzles { Puzzle }
@@ -80,7 +81,7 @@ fn slot(number: Int, puzzle: Puzzle, height: Int) -> Html {
   }
 
   heading = "{number}. {puzzle.theme}:"
-  size = page.caption_size("{heading} {puzzle.answer()}")
+  size = lettering.caption_size(lettering.usual_width("{heading} {puzzle.answer()}"))
   spellings = puzzle.words.map(word => word.spelling)
   "{caption(heading, spellings, size)}{lifted_row(grid, puzzle.tiles, puzzle.words.size)}"
 }

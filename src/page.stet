@@ -1,18 +1,18 @@
 // What the sheets and the key share: an A4 page with a heading, and a slot for each puzzle.
-// Lengths are in tenths of a millimeter.
 import markup
-import unicode
+import ./lettering
+import ./paper { line_width, margin }
 import ./title_line
 
-const page_width = 2100
-const page_height = 2970
-const margin = 140
 const widest_column = 130
+
+// A page with fewer rows than this spaces them as if it had this many, and leaves its foot empty.
+// Otherwise a key's tracks would be stretched to fill the page.
+const fewest_slots = 5
 
 // Without this, a browser adds margins of its own, and the page spills onto a second sheet.
 const print_style: Html = "<style>@page \{ size: A4; margin: 0 }</style>"
 
-pub const line_width = page_width - 2 * margin
 pub const caption_height = 62
 pub const ink = "#22303c"
 pub const soft_ink = "#5d6b76"
@@ -26,7 +26,7 @@ pub table Header | rule_top: Int | slots_top: Int {
 }
 
 pub fn slot_height(header: Header, puzzle_count: Size) -> Int {
-  (page_height - margin - header.slots_top) / max(puzzle_count, 5)
+  (paper.height - margin - header.slots_top) / max(puzzle_count, fewest_slots)
 }
 
 fn slot_top(header: Header, index: Size, puzzle_count: Size) -> Int {
@@ -55,27 +55,11 @@ pub fn column_width(tile_count: Size) -> Int {
   min(widest_column, line_width / tile_count)
 }
 
-// The font size at which the text fits on a line, if a bold capital is 3/4 as wide as that.
-pub fn caption_size(text: Str) -> Int {
-  min(40, line_width * 4 / (3 * unicode.display_width(text)))
-}
-
-// The most room that the text needs in Arial, bold or not, in hundredths of the font size. Unlike
-// the estimate for `caption_size`, it allows for a text that's all wide letters.
-pub fn widest(text: Str) -> Int {
-  text.char_list().sum(character => match character {
-    ' ' | '.' | '-' | '\'' | '‘' | '’' => 50
-    'M' | 'W' | 'm' | '@' | '%' => 98
-    '!'..='~' => 78
-    else => 110
-  })
-}
-
 // A capital that's centered on (x, y).
 pub fn letter(character: Char, x: Int, y: Int, size: Int, color: Str) -> Html {
   shown = "{character}"
   """
-    <text x="{x}" y="{y + size * 36 / 100}" font-size="{size}" font-weight="bold"
+    <text x="{x}" y="{lettering.baseline(y, size)}" font-size="{size}" font-weight="bold"
       text-anchor="middle" fill="{color}">{shown}</text>
     """
 }
@@ -110,15 +94,15 @@ pub fn svg(header: Header, title: Str, advice: Html, label: Str, slots: [Html]) 
   fit = title_line.fit(title)
   picture: Html = """
     <svg xmlns="http://www.w3.org/2000/svg" width="210mm" height="297mm"
-      viewBox="0 0 {page_width} {page_height}" font-family="Arial, Helvetica, sans-serif">
+      viewBox="0 0 {paper.width} {paper.height}" font-family="Arial, Helvetica, sans-serif">
     <title>{title}</title>
     {print_style}
-    <rect width="{page_width}" height="{page_height}" fill="white"/>
+    <rect width="{paper.width}" height="{paper.height}" fill="white"/>
     <text x="{margin}" y="{fit.baseline}" font-size="{fit.size}" font-weight="bold" font-family="Georgia, serif"
       fill="{ink}">{title}</text>
     {advice}
     <rect x="{margin}" y="{header.rule_top}" width="{line_width}" height="4" fill="{ink}"/>
-    {placed}<text x="{page_width - margin}" y="{page_height - 110}" font-size="30" text-anchor="end"
+    {placed}<text x="{paper.width - margin}" y="{paper.height - 110}" font-size="30" text-anchor="end"
       fill="{soft_ink}">{label}</text>
     </svg>
 

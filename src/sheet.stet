@@ -1,7 +1,9 @@
 // The page that's handed out: a row of tiles for each puzzle, and lines to write its words on.
 import markup
 import ./grades { Grade }
+import ./lettering
 import ./page { Paint }
+import ./paper
 import ./puzzle_sets { PuzzleSet }
 import ./tiles { row_of }
 import ./word_list { Letters }
@@ -18,7 +20,7 @@ pub fn questions_of(set: PuzzleSet) -> List<Question> {
 
 fn writing_lines(count: Size, y: Int) -> List<Html> {
   gap = 70
-  step = (page.line_width + gap) / count
+  step = (paper.line_width + gap) / count
   var lines = List<Html>()
   for index in 0..count {
     lines.push("""
@@ -49,7 +51,8 @@ pub fn captioned_row(caption: Str, caption_size: Int, row: [Char], row_height: I
 fn slot(caption: Str, row: [Char], word_count: Size, height: Int) -> Html {
   row_bottom = page.caption_height + tile_height
   lines = writing_lines(word_count, row_bottom + min(135, height - row_bottom - 25))
-  "{captioned_row(caption, page.caption_size(caption), row, tile_height)}{lines}"
+  caption_size = lettering.caption_size(lettering.usual_width(caption))
+  "{captioned_row(caption, caption_size, row, tile_height)}{lines}"
 }
 
 fn draw(grade: Grade, title: Str, label: Str, questions: [Question]) -> Text {

@@ -1,7 +1,7 @@
 // Fits a title on its one line at the top of a page. Widths and heights of characters are in
 // hundredths of the font size.
 import unicode
-import ./page
+import ./paper
 
 const usual_size = 104
 const usual_baseline = 240
@@ -9,6 +9,17 @@ const usual_baseline = 240
 // A printer may not reach above the line's top, and the hint sheet's example is just below it.
 const line_top = 100
 const line_bottom = 268
+
+// How far an ordinary letter rises above the baseline. The tallest are such as b and l, in bold
+// DejaVu Serif.
+const letter_height = 76
+
+// How much further each accent may reach. Each one in a pile adds up to 40, but one below a g hangs
+// 50 below the baseline.
+const accent_reach = 50
+
+// How low a letter of another alphabet may hang by itself. The Arabic U+06B8 hangs 41.
+const unfamiliar_reach = 42
 
 // The most room that these need in bold Georgia, or in the serif fonts that stand in for it.
 const familiar_widths: List<(Int, Text)> = [
@@ -68,7 +79,7 @@ fn overhang(text: Str) -> Size {
   reaches = unicode.graphemes(text).map(grapheme => {
     characters = drawn_characters(grapheme)
     is_unfamiliar = characters.any(character => familiar_width(without_accents(character)) is none)
-    50 * characters.count(is_accent) + 42 * Int(is_unfamiliar)
+    accent_reach * characters.count(is_accent) + unfamiliar_reach * Int(is_unfamiliar)
   })
 
   reaches.max() else 0
@@ -76,6 +87,7 @@ fn overhang(text: Str) -> Size {
 
 pub data Fit { size: Int, baseline: Int }
 
+// The claims write their numbers out, so that a slip in a constant is noticed.
 pub fn fit(title: Str) -> Fit {
   // It ends at least 14 mm from the edge of an A4 page.
   claim 140 * 100 + result.size * text_width(title) <= (2100 - 140) * 100
@@ -93,7 +105,7 @@ pub fn fit(title: Str) -> Fit {
 
   width = text_width(title)
   extra = overhang(title)
-  var size = min(usual_size, (line_bottom - line_top) * 100 / (76 + 2 * extra))
-  if size * width > page.line_width * 100 { size = page.line_width * 100 / width }
+  var size = min(usual_size, (line_bottom - line_top) * 100 / (letter_height + 2 * extra))
+  if size * width > paper.line_width * 100 { size = paper.line_width * 100 / width }
   Fit { size, baseline: min(usual_baseline, line_bottom - (size * extra).ceil_div(100)) }
 }
