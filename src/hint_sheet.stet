@@ -4,11 +4,11 @@ import ./boxes
 import ./choice_lines
 import ./grades { Grade }
 import ./hints { Hint }
-import ./key { Grid }
 import ./lettering
+import ./lifted_rows { Grid }
 import ./page
+import ./plain_rows { Question, captioned_row, questions_of }
 import ./puzzle_sets { PuzzleSet }
-import ./sheet { Question }
 import ./tiles { Tile, row_of }
 
 const example_row = [
@@ -22,8 +22,8 @@ const example_row = [
 
 // A small piece of a key, to the right of the instructions.
 fn worked_example() -> Html {
-  caption = key.caption("Example:", ["SUN", "HAT"], 36)
-  row = key.lifted_row(Grid { column_width: 70, level_height: 60 }, example_row, 2)
+  caption = lifted_rows.caption("Example:", ["SUN", "HAT"], 36)
+  row = lifted_rows.lifted_row(Grid { column_width: 70, level_height: 60 }, example_row, 2)
   "\n<g transform=\"translate(1540 260)\">\n{caption}{row}</g>"
 }
 
@@ -53,7 +53,7 @@ fn instructions(grade: Grade, row_hints: [Hint]) -> List<Text> {
 
 fn slot(caption: Str, row: [Char], hint: Hint, height: Int) -> Html {
   // On a full page, the tiles give up a little of their height to the hint.
-  tile_height = min(sheet.tile_height, height * 34 / 100)
+  tile_height = min(plain_rows.tile_height, height * 34 / 100)
   top = page.caption_height + tile_height + height * 5 / 100
   room = height * 93 / 100 - top
   shapes = match hint {
@@ -62,7 +62,7 @@ fn slot(caption: Str, row: [Char], hint: Hint, height: Int) -> Html {
   }
 
   caption_size = lettering.caption_size(lettering.greatest_width(caption))
-  "{sheet.captioned_row(caption, caption_size, row, tile_height)}{shapes}"
+  "{captioned_row(caption, caption_size, row, tile_height)}{shapes}"
 }
 
 fn draw(grade: Grade, title: Str, label: Str, questions: [Question], row_hints: [Hint]) -> Text {
@@ -80,7 +80,7 @@ pub fn svg(set: PuzzleSet, row_hints: [Hint]) -> Text {
   require row_hints.size == set.puzzles.size
   claim before page.svg(_, title, _, _, _) { title == set.title() }
 
-  draw(set.grade, set.title(), set.label(), sheet.questions_of(set), row_hints)
+  draw(set.grade, set.title(), set.label(), questions_of(set), row_hints)
 }
 
 // Sets with the same title, headings, rows and hints get the very same page, whatever their words

@@ -1,6 +1,7 @@
 import ./drawings { Shape, expect_stacked, printable, read_drawing }
 import ./helpers { set_of, set_with, themes }
 import ./hints { HintKind }
+import ./sheet
 import ./typed_lists { Entry }
 import ./word_list
 

@@ -2,21 +2,11 @@
 import markup
 import ./grades { Grade }
 import ./lettering
-import ./page { Paint }
+import ./page
 import ./paper
+import ./plain_rows { Question, captioned_row, questions_of, tile_height }
 import ./puzzle_sets { PuzzleSet }
 import ./tiles { row_of }
-import ./word_list { Letters }
-
-pub const tile_height = 116
-const tile_paint = Paint { fill: "#fff8e7", edge: "#8a7a58" }
-
-// All that the sheet may show of a puzzle.
-pub data Question { theme: Text, row: Letters }
-
-pub fn questions_of(set: PuzzleSet) -> List<Question> {
-  set.puzzles.map(puzzle => Question { theme: puzzle.theme, row: puzzle.row() })
-}
 
 fn writing_lines(count: Size, y: Int) -> List<Html> {
   gap = 70
@@ -31,21 +21,6 @@ fn writing_lines(count: Size, y: Int) -> List<Html> {
   }
 
   lines
-}
-
-// A caption, and a row of plain tiles below it.
-pub fn captioned_row(caption: Str, caption_size: Int, row: [Char], row_height: Int) -> Html {
-  width = page.column_width(row.size)
-  var drawn = List<Html>()
-  for column, letter in row {
-    drawn.push(page.tile(letter, column, page.caption_height, width, row_height, tile_paint))
-  }
-
-  """
-    <text y="40" font-size="{caption_size}" font-weight="bold"
-      fill="{page.ink}">{caption}</text>
-    {drawn}
-    """
 }
 
 fn slot(caption: Str, row: [Char], word_count: Size, height: Int) -> Html {
