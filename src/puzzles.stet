@@ -5,7 +5,7 @@ import ./hiding { Score }
 import ./rude_words { is_clean, is_rude }
 import ./separation { all_differ, is_only_answer }
 import ./tiles { Tile, hides, is_weave, row_of }
-import ./weaving
+import ./weaving { Loom }
 import ./word_list { Letters, Word }
 
 // Any more, and the tiles on one line of a page would be too small to read.
@@ -102,16 +102,16 @@ pub type Source =
   | rescued   // The sample missed it, and had no row of its own.
 
 fn choose_weave(
-  answer: [Letters],
-  grade: Grade,
+  loom: Loom,
+  aim: Score,
   listed: [Letters],
   edit rng: random.Rng,
 ) -> (List<Tile>, Source)? {
-  proved require all_differ(answer)
+  proved require all_differ(loom.words)
 
-  aim = grade.aim
-  sample = weaving.sample(answer, grade.longest_piece, edit rng)
-  missed = weaving.missed_by(sample, answer, grade.longest_piece)
+  answer = loom.words
+  sample = loom.sample(edit rng)
+  missed = loom.missed_by(sample)
   sampled = best_weave(sample, answer, aim, listed, weaves_to_check) else {
     if missed.is_empty() { return none }
     return (try best_weave(sample + missed, answer, aim, listed, weaves_to_check), :rescued)
@@ -146,9 +146,10 @@ pub fn make(
 
   answer = words.map(word => word.letters)
   if answer.sum(word => word.size) > max_tiles or has_repeat(answer) { return none }
-  if not weaving.can_weave(answer, grade.longest_piece) { return none }
+  loom = Loom { words: answer, longest_piece: grade.longest_piece }
+  if not loom.can_weave() { return none }
   if answer.any(word => is_compound(word, listed)) { return none }
 
-  (weave, source) = try choose_weave(answer, grade, listed, edit rng)
+  (weave, source) = try choose_weave(loom, grade.aim, listed, edit rng)
   Found { puzzle: Puzzle { theme, grade, words, tiles: weave }, source }
 }

@@ -135,8 +135,9 @@ test "a seed keeps the row from its sample, unless a missed one is fair and bett
   words = words_in(berries)
   var rng = random.new(2)
   var same_rng = copy rng
-  sample = weaving.sample(words, 2, edit same_rng)
-  missed = weaving.missed_by(sample, words, 2).map(weave => tiles.row(weave))
+  loom = Loom { words, longest_piece: 2 }
+  sample = loom.sample(edit same_rng)
+  missed = loom.missed_by(sample).map(weave => tiles.row(weave))
 
   // The sample's nine best have a second answer, and so has each missed row that beats its tenth.
   ranked = sample
@@ -154,7 +155,7 @@ test "a seed keeps the row from its sample, unless a missed one is fair and bett
 test "if the ten best of all the weaves have a second answer, the words are given up on" {
   words = words_in(berries)
   var rng = random.new(1)
-  sample = weaving.sample(words, 2, edit rng)
+  sample = Loom { words, longest_piece: 2 }.sample(edit rng)
   var rows = List<Letters>()
   add_rows(words, [], words, :medium, edit rows)
   lowest = sample.map(weave => hiding.score(tiles.row(weave), words)).sorted().reversed()[9]

@@ -2,7 +2,8 @@ import ./helpers { SmallWord, every_weave, longest_shared_piece, spelled, text_o
 
 fn rows(words: Str, longest_piece: Size) -> List<Text> {
   var rng = random.new(1)
-  sample(words_in(words), longest_piece, edit rng).map(weave => text_of(tiles.row(weave))).sorted()
+  loom = Loom { words: words_in(words), longest_piece }
+  loom.sample(edit rng).map(weave => text_of(tiles.row(weave))).sorted()
 }
 
 test "with pieces of one letter, two words take turns" {
@@ -33,12 +34,12 @@ test "a sample and what it missed are all the weaves, once each, if there are 1,
     ("BCDFGAAEE LMNEAAA", 3, 1000),
     ("BCDAAE LMNPQRAEAA", 3, 1001),
   )
-  words = words_in(text)
+  loom = Loom { words: words_in(text), longest_piece }
   var rng = random.new(2)
-  sampled = sample(words, longest_piece, edit rng)
+  sampled = loom.sample(edit rng)
   expect sampled.size < count
 
-  found = sampled + missed_by(sampled, words, longest_piece)
+  found = sampled + loom.missed_by(sampled)
   expect found.size == if count <= 1000 { count } else { sampled.size }
   expect Set.of(found).size == found.size
 }
@@ -54,10 +55,11 @@ test "small words get exactly the weaves that hide them" (first: SmallWord, seco
   longest_piece = each(1..4)
   words: List<Letters> = [spelled(first), spelled(second)]
   expected = every_weave(words).filter(weave => hides_words(weave, words, longest_piece))
-  expect can_weave(words, longest_piece) == not expected.is_empty()
+  loom = Loom { words, longest_piece }
+  expect loom.can_weave() == not expected.is_empty()
 
   var rng = random.new(1)
-  found = sample(words, longest_piece, edit rng)
+  found = loom.sample(edit rng)
   expect found.size == expected.size and expected.all(weave => found.has(weave))
 }
 
@@ -67,6 +69,6 @@ test "three words are given up on only if no weave hides them" (
 ) {
   (third, longest_piece) = (each("AB", "AD", "DA", "DE"), each(1, 2))
   words: List<Letters> = [spelled(first), spelled(second), third.char_list()]
-  expect can_weave(words, longest_piece)
+  expect Loom { words, longest_piece }.can_weave()
     == every_weave(words).any(weave => hides_words(weave, words, longest_piece))
 }
