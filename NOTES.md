@@ -78,6 +78,7 @@
 ### Hints
 - Among the choices, the ʻokina comes before A, and other alphabets come after Z, in Unicode's order.
 - The hint sheet's instructions count "answers" and not "words", since an entry may be a phrase.
+- The hint sheet shrinks a long caption or hint to fit, even if it's all wide letters.
 - The hint sheet's example is always SUN + HAT, even if a row has the same answer.
 
 ### Saving

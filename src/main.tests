@@ -57,6 +57,7 @@ pub fn captions_in(file: Str) -> List<Text> {
   })
 }
 
+// This is the first example in README.md.
 test "prints the rows and then their answers" with scenarios {
   with_list(short_list, () => {
     expect run_command("list --seed 1") == CommandResult {
