@@ -125,6 +125,8 @@ proof fn first_word_leads_on(tiles: [Tile], listed: [Letters]) {
   lift_track(tiles, track)
   lift_track(tiles[1..], track)
   prove word_on(tiles, track) == [tiles[0].letter] + word_on(tiles[1..], track)
+
+  // The first tile is on that track, so the other tracks lie wholly after it.
   prove rest == without_track(tiles[1..], track)
 
   // Crossing out the rest of the first word leaves just the other tracks.
